@@ -1,0 +1,68 @@
+// A motif is the phrase threaded once, before it's mirrored and repeated. It's made of anchors,
+// whose shafts the mapping fixes, and of links, which are added between anchors that don't
+// alternate.
+import ./loom { Shaft, Step }
+
+pub data Thread {
+  shaft: Shaft,
+  letter: Size?,  // Which of the phrase's letters this is, or none for an added thread.
+}
+
+pub spec fn alternates(threads: [Thread]) -> Bool {
+  every at in 1..threads.size { threads[at - 1].shaft % 2 != threads[at].shaft % 2 }
+}
+
+pub spec fn without_added(threads: [Thread]) -> [Thread] {
+  threads.filter(thread => thread.letter is not none)
+}
+
+// The threads that aren't marked as added are the letters: each once, in order and on its shaft.
+pub spec fn spells(threads: [Thread], letter_shafts: [Shaft]) -> Bool {
+  letters = without_added(threads)
+  letters.size == letter_shafts.size
+    and every at, thread in letters { thread.letter == at and thread.shaft == letter_shafts[at] }
+}
+
+// Returns a thread for each letter. Letters that keep to two neighboring shafts might never tie the
+// pattern yarn down, so they get one more thread, across the ring, for the mirror to turn on.
+pub fn anchors(letter_shafts: [Shaft]) -> List<Thread> {
+  require letter_shafts.size > 0
+  claim spells(result, letter_shafts)
+  claim result.size >= 2
+
+  var threads =
+    List.filled_by(letter_shafts.size, at => Thread { shaft: letter_shafts[at], letter: at })
+  if not has_opposites(letter_shafts) {
+    last = letter_shafts[letter_shafts.size - 1]
+    threads.push(Thread { shaft: loom.opposite(last), letter: none })
+  }
+
+  threads
+}
+
+fn has_opposites(shafts: [Shaft]) -> Bool {
+  (shafts.has(1) and shafts.has(3)) or (shafts.has(2) and shafts.has(4))
+}
+
+// Joins the anchors into a motif. Either neighbor of an anchor's shaft will do for the link after
+// it, so `steps` has a choice for each gap between anchors. Gaps that need no link ignore theirs.
+pub fn link(anchors: [Thread], steps: [Step]) -> List<Thread> {
+  require steps.size == anchors.size - 1
+  claim alternates(result)
+  claim without_added(result) == without_added(anchors)
+  claim result.size >= anchors.size
+
+  var threads = List<Thread>()
+  for at, anchor in anchors {
+    invariant alternates(threads)
+    invariant without_added(threads) == without_added(anchors[..at])
+
+    if threads.last() is some(previous) and not loom.alternate(previous.shaft, anchor.shaft) {
+      threads.push(Thread { shaft: steps[at - 1].from(previous.shaft), letter: none })
+    }
+
+    threads.push(anchor)
+  }
+
+  threads
+}
