@@ -1,0 +1,50 @@
+// Finds the letters in what the weaver typed.
+import unicode
+
+// A position in the alphabet, from 0 for A to 25 for Z.
+pub type Place = Int where 0 <= it < 26
+
+pub data Letter {
+  text: Text,  // As it's written on the draft.
+  place: Place,
+}
+
+pub data Phrase {
+  text: Text,  // On one line, and safe to show in a terminal or a picture.
+  letters: List<Letter>,
+} where letters.size > 0
+
+// Returns none if there's no letter or digit to weave.
+pub fn parse(typed: Str) -> Phrase? {
+  text = one_line(unicode.nfc(typed))
+  letters = unicode.graphemes(text).filter_map(grapheme => to_letter(grapheme))
+  if letters.is_empty() { return none }
+  Phrase { text, letters }
+}
+
+fn one_line(typed: Str) -> Text {
+  var text = ""
+  for char in typed.chars {
+    is_banned_in_xml = char is '\u{fffe}' | '\u{ffff}'
+    text.push_char(if char.is_unsafe_to_print() or is_banned_in_xml { ' ' } else { char })
+  }
+
+  unicode.words(text).join(" ")
+}
+
+fn to_letter(grapheme: Str) -> Letter? {
+  base =
+    try grapheme.char_list().first_where(char => unicode.is_letter(char) or unicode.is_digit(char))
+
+  // This goes a character at a time, so that ß stays one letter.
+  var text = ""
+  for char in grapheme.chars { text.push_char(unicode.upper_char(char)) }
+  Letter { text, place: place_of(base) }
+}
+
+// Digits go with A to J. Other letters carry on around the alphabet in Unicode's order.
+fn place_of(char: Char) -> Place {
+  if unicode.digit_value(char) is some(digit) { return digit }
+  unaccented = unicode.nfd("{char}").char_list()[0]
+  (Int(unicode.upper_char(unaccented)) - Int('A')).floor_mod(26)
+}

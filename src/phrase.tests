@@ -1,0 +1,29 @@
+fn parsed(typed: Str) -> Phrase { parse(typed) else panic("the phrase has a letter") }
+fn texts(typed: Str) -> Text { parsed(typed).letters.map(letter => letter.text).join(" ") }
+fn places(typed: Str) -> List<Place> { parsed(typed).letters.map(letter => letter.place) }
+
+test "spaces and punctuation get no thread, and case makes no difference" {
+  expect texts("Ada O'Hay-Z.") == "A D A O H A Y Z"
+  expect places("Ada O'Hay-Z.") == [0, 3, 0, 14, 7, 0, 24, 25]
+}
+
+test "an accented letter goes with its plain one, however it was typed" {
+  expect texts(each("Zoë", "Zoe\u{308}")) == "Z O Ë"
+  expect places(each("Zoë", "Zoe\u{308}")) == places("ZOE")
+}
+
+test "digits and other alphabets are woven too" {
+  expect places("1809") == [1, 8, 0, 9]
+  expect texts("Weiß, Юля, 花") == "W E I ß Ю Л Я 花"
+  expect places("абв") == [13, 14, 15]
+}
+
+test "a phrase needs a letter" { expect parse(each("", "  ", "?! ♥", "\u{308}")) is none }
+
+test "the phrase is shown on one line, with no control characters" {
+  expect parsed(" Ann\n\t&\u{1b}Jo\u{ffff}").text == "Ann & Jo"
+}
+
+test "no letter from A to Z is lost, whatever is around it" (before: Text, after: Text) {
+  expect texts("{before} q {after}").contains("Q")
+}
