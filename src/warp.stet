@@ -1,0 +1,41 @@
+// Mirrors a motif and repeats it across the width.
+import ./motif { Thread, alternates }
+
+// Where the repeats fall. As many whole ones as fit are centered, and the pattern carries on from
+// them to each edge.
+pub data Layout { width: Size, motif_size: Size }
+  where motif_size >= 2 and width >= 2 * motif_size - 1
+
+// The width of a motif and its mirror image, which share the thread that they turn on.
+pub fn least_width(motif_size: Size) -> Int { 2 * motif_size - 1 }
+
+// The threads in one repeat. Neither end of the motif is doubled, since the two copies would be
+// side by side on one shaft.
+pub fn Layout.period(self) -> Int { 2 * @motif_size - 2 }
+
+// The whole repeats. They leave room for the thread that closes the last one.
+pub fn Layout.repeats(self) -> Int { (@width - 1) / @period() }
+
+// The threads before the first whole repeat.
+pub fn Layout.lead(self) -> Int { (@width - 1) % @period() / 2 }
+
+// Which of the motif's threads goes at this position in the warp.
+fn Layout.source(self, at: Size) -> Int {
+  column = (at - @lead()).floor_mod(@period())
+  min(column, @period() - column)
+}
+
+pub fn Layout.fill(self, motif: [Thread]) -> List<Thread> {
+  require motif.size == @motif_size
+  claim result.size == @width
+  claim if alternates(motif) { alternates(result) }
+
+  // The whole motif is there, and then its mirror image, and the rest repeats them.
+  claim every at, thread in motif {
+    result[@lead() + at] == thread and result[@lead() + @period() - at] == thread
+  }
+
+  claim every at in @period()..@width { result[at] == result[at - @period()] }
+
+  List.filled_by(@width, at => motif[@source(at)])
+}
