@@ -18,3 +18,27 @@ pub fn Step.from(self, shaft: Shaft) -> Shaft {
 
 // The shaft that's two steps away.
 pub fn opposite(shaft: Shaft) -> Shaft { (shaft + 1) % 4 + 1 }
+
+// A block is a pair of neighboring shafts. A pattern row of that block leaves them down and lifts
+// the other two, so its yarn shows on the face over the block's threads.
+pub table Block | first: Shaft | second: Shaft {
+  a             | 1            | 2
+  b             | 2            | 3
+  c             | 3            | 4
+  d             | 4            | 1
+}
+
+pub fn Block.lifts(self, shaft: Shaft) -> Bool { shaft != @first and shaft != @second }
+
+// The block that two neighboring threads make.
+pub fn block_of(left: Shaft, right: Shaft) -> Block {
+  require alternate(left, right)
+  claim every shaft in 1..=4 { result.lifts(shaft) == (shaft != left and shaft != right) }
+
+  match (min(left, right), max(left, right)) {
+    (1, 2) => :a
+    (2, 3) => :b
+    (3, 4) => :c
+    else => :d
+  }
+}

@@ -1,0 +1,70 @@
+// A draft is all that a weaver needs: the threading, and the order of the rows.
+import ./loom { Block }
+import ./motif { Thread, alternates }
+import ./warp { Layout }
+
+pub type Draft {
+  pub readonly layout: Layout,
+  pub readonly threads: List<Thread>,  // The whole warp, from the left.
+  pub readonly rows: List<Block>,      // The pattern rows. A row of plain weave follows each.
+}
+  claim alternates(@threads)
+  claim @threads.size == @layout.width and @rows.size == @threads.size - 1
+  // Row n shows its yarn over threads n and n + 1, so a diagonal runs from corner to corner.
+  claim every at, row in @rows {
+    not row.lifts(@threads[at].shaft) and not row.lifts(@threads[at + 1].shaft)
+  }
+
+// The rows are "as drawn in": each pair of neighboring threads gives one row of its block.
+pub fn Draft.new(layout: Layout, motif: [Thread]) -> Draft {
+  proved require motif.size == layout.motif_size and alternates(motif)
+  claim result.layout == layout and result.threads == layout.fill(motif)
+
+  threads = layout.fill(motif)
+  rows =
+    List.filled_by(threads.size - 1, at => loom.block_of(threads[at].shaft, threads[at + 1].shaft))
+  Draft { layout, threads, rows }
+}
+
+// In this row, the yarn stays on one side of the cloth across all of threads[from..to].
+pub spec fn is_skip(threads: [Thread], row: Block, from: Int, to: Int) -> Bool {
+  0 <= from <= to <= threads.size and every at in from + 1..to {
+    row.lifts(threads[at].shaft) == row.lifts(threads[at - 1].shaft)
+  }
+}
+
+pub spec fn skips_at_most(threads: [Thread], row: Block, limit: Int) -> Bool {
+  every from: Int, to: Int {
+    if is_skip(threads, row, from, to) { to - from <= limit }
+  }
+}
+
+// The most threads that the pattern yarn passes without being tied down, on the face or the back.
+pub fn Draft.longest_skip(self) -> Size {
+  claim every row in @rows { skips_at_most(@threads, row, result) }
+
+  var longest: Size = 0
+  for row in Block.all {
+    if @rows.has(row) { longest = max(longest, longest_skip_in(row, @threads)) }
+  }
+
+  longest
+}
+
+fn longest_skip_in(row: Block, threads: [Thread]) -> Size {
+  claim skips_at_most(threads, row, result)
+
+  var longest: Size = 0, start = 0
+  for at, thread in threads {
+    invariant start == 0
+      or (0 < start < at and row.lifts(threads[start].shaft) != row.lifts(threads[start - 1].shaft))
+    invariant every from: Int, to: Int {
+      if to <= at and is_skip(threads, row, from, to) { to - from <= longest }
+    }
+
+    if at > 0 and row.lifts(thread.shaft) != row.lifts(threads[at - 1].shaft) { start = at }
+    longest = max(longest, at + 1 - start)
+  }
+
+  longest
+}

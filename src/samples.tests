@@ -1,0 +1,13 @@
+// Helpers for other modules' tests.
+import ./draft { Draft }
+import ./loom { Shaft, Step }
+import ./motif
+import ./warp { Layout }
+
+// A draft of letters on these shafts, with every link a step up. It's `spare` threads wider than
+// the motif and its mirror image.
+pub fn draft_of(letter_shafts: [Shaft], spare: Size = 0) -> Draft {
+  anchors = motif.anchors(letter_shafts)
+  threads = motif.link(anchors, List.filled(anchors.size - 1, Step.up))
+  Draft(Layout { width: warp.least_width(threads.size) + spare, motif_size: threads.size }, threads)
+}
