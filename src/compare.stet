@@ -1,0 +1,80 @@
+// Tries every mapping on a phrase, and chooses among them.
+import ./clarity { Clarity }
+import ./draft { Draft, skips_at_most }
+import ./loom { Shaft, Step }
+import ./mapping { Mapping }
+import ./motif { spells }
+import ./phrase { Phrase }
+import ./warp { Layout }
+
+// What the weaver asks of the cloth, in threads.
+pub data Limits { width: Size, max_skip: Size }
+
+pub type Verdict =
+  | sound(draft: Draft, clarity: Clarity)
+  | too_wide(least_width: Int)
+  | long_skip(threads: Size)
+
+pub data Trial { mapping: Mapping, verdict: Verdict }
+
+// The chosen mapping, and the draft that it gives.
+pub data Design { mapping: Mapping, draft: Draft, clarity: Clarity }
+
+// The draft keeps to the limits, and its first whole repeat begins with the letters.
+spec fn is_as_asked(draft: Draft, letter_shafts: [Shaft], limits: Limits) -> Bool {
+  start = draft.layout.lead()
+  draft.threads.size == limits.width
+    and spells(draft.threads[start..start + draft.layout.motif_size], letter_shafts)
+    and every row in draft.rows { skips_at_most(draft.threads, row, limits.max_skip) }
+}
+
+fn judge(letter_shafts: [Shaft], limits: Limits) -> Verdict {
+  require letter_shafts.size > 0
+  claim if result is :sound(draft, _) { is_as_asked(draft, letter_shafts, limits) }
+  claim if result is :long_skip(threads) { threads > limits.max_skip }
+  claim if result is :too_wide(least_width) { least_width > limits.width }
+
+  anchors = motif.anchors(letter_shafts)
+  threads = motif.link(anchors, List.filled(anchors.size - 1, Step.up))
+  least_width = warp.least_width(threads.size)
+  if least_width > limits.width { return :too_wide(least_width) }
+
+  layout = Layout { width: limits.width, motif_size: threads.size }
+  draft = Draft(layout, threads)
+  skip = draft.longest_skip()
+  if skip > limits.max_skip { return :long_skip(skip) }
+
+  prove draft.threads[layout.lead()..layout.lead() + layout.motif_size] == threads
+  :sound(draft, clarity.of(draft.rows))
+}
+
+pub fn try_all(phrase: Phrase, limits: Limits) -> List<Trial> {
+  claim result.map(trial => trial.mapping) == mapping.all
+  claim every trial in result {
+    if trial.verdict is :sound(draft, _) {
+      is_as_asked(draft, trial.mapping.shafts(phrase), limits)
+    }
+  }
+
+  mapping.all.map(each => Trial { mapping: each, verdict: judge(each.shafts(phrase), limits) })
+}
+
+// Returns the clearest of the sound trials. A tie goes to the earlier one.
+pub fn clearest(trials: [Trial]) -> Design? {
+  claim if result is some(design) {
+    trials.has(Trial { mapping: design.mapping, verdict: :sound(design.draft, design.clarity) })
+  }
+
+  claim every trial in trials {
+    if trial.verdict is :sound(_, clarity) { result is some(design) and design.clarity >= clarity }
+  }
+
+  var best: Design? = none
+  for trial in trials {
+    :sound(draft, clarity) = trial.verdict else continue
+    if best is some(design) and design.clarity >= clarity { continue }
+    best = Design { mapping: trial.mapping, draft, clarity }
+  }
+
+  best
+}

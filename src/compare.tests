@@ -1,0 +1,26 @@
+import ./samples { draft_of }
+
+test "a skip may reach the limit, but not pass it" {
+  expect judge([3, 2, 1, 2, 1], Limits { width: 41, max_skip: 7 }) is :sound(_, _)
+  expect judge([3, 2, 1, 2, 1], Limits { width: 41, max_skip: 6 }) == :long_skip(7)
+}
+
+test "the width has to hold the letters, the added threads and their mirror image" {
+  expect judge([1, 3, 4], Limits { width: 7, max_skip: 9 }) is :sound(_, _)
+  expect judge([1, 3, 4], Limits { width: each(0, 6), max_skip: 9 }) == :too_wide(7)
+}
+
+fn trials_of(verdicts: [Verdict]) -> List<Trial> {
+  List.filled_by(verdicts.size, at => Trial { mapping: mapping.all[at], verdict: verdicts[at] })
+}
+
+test "the clearest mapping wins, and a tie goes to the earlier one" {
+  draft = draft_of([1, 3])
+  trials = trials_of([:long_skip(20), :sound(draft, 5), :sound(draft, 9), :sound(draft, 9)])
+  expect clearest(trials)?.mapping == mapping.all[2]
+}
+
+test "a sound mapping beats a rejected one, however unclear it is" {
+  expect clearest(trials_of([:too_wide(99), :sound(draft_of([1, 3]), 0)]))?.clarity == 0
+  expect clearest(trials_of([:too_wide(99), :long_skip(20)])) is none
+}
