@@ -2,7 +2,7 @@
 // one or two blocks is only stripes or checks, so a clear one has to be both bold and varied.
 import ./loom { Block }
 
-pub type Clarity = Int where 0 <= it <= 1000
+pub type Clarity = Int where 0 <= it <= 1000  // In tenths of a percent.
 
 const full_boldness = 3
 

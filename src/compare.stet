@@ -8,7 +8,7 @@ import ./phrase { Phrase }
 import ./warp { Layout }
 
 // What the weaver asks of the cloth, in threads.
-pub data Limits { width: Size, max_skip: Size }
+pub data Limits { width: Int, max_skip: Int }
 
 pub type Verdict =
   | sound(draft: Draft, clarity: Clarity)

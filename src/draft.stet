@@ -26,6 +26,10 @@ pub fn Draft.new(layout: Layout, motif: [Thread]) -> Draft {
   Draft { layout, threads, rows }
 }
 
+// The first whole repeat. Its threads are the columns of a written draft.
+pub fn Draft.repeat_threads(self) -> [Thread] { @threads[@layout.lead()..][..@layout.period()] }
+pub fn Draft.repeat_rows(self) -> [Block] { @rows[@layout.lead()..][..@layout.period()] }
+
 // In this row, the yarn stays on one side of the cloth across all of threads[from..to].
 pub spec fn is_skip(threads: [Thread], row: Block, from: Int, to: Int) -> Bool {
   0 <= from <= to <= threads.size and every at in from + 1..to {

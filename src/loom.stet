@@ -2,6 +2,8 @@
 
 pub type Shaft = Int where 1 <= it <= 4
 
+pub const shafts: List<Shaft> = [1, 2, 3, 4]
+
 // Whether one shaft is odd and the other even. Neighboring threads have to be, or the ground
 // wouldn't be plain weave.
 pub fn alternate(a: Shaft, b: Shaft) -> Bool { a % 2 != b % 2 }
@@ -42,3 +44,5 @@ pub fn block_of(left: Shaft, right: Shaft) -> Block {
     else => :d
   }
 }
+
+pub fn Block.label(self) -> Text { @name.upper_ascii() }

@@ -3,7 +3,7 @@ import ./motif { Thread, alternates }
 
 // Where the repeats fall. As many whole ones as fit are centered, and the pattern carries on from
 // them to each edge.
-pub data Layout { width: Size, motif_size: Size }
+pub data Layout { width: Int, motif_size: Size }
   where motif_size >= 2 and width >= 2 * motif_size - 1
 
 // The width of a motif and its mirror image, which share the thread that they turn on.
@@ -20,7 +20,7 @@ pub fn Layout.repeats(self) -> Int { (@width - 1) / @period() }
 pub fn Layout.lead(self) -> Int { (@width - 1) % @period() / 2 }
 
 // Which of the motif's threads goes at this position in the warp.
-fn Layout.source(self, at: Size) -> Int {
+fn Layout.source(self, at: Int) -> Int {
   column = (at - @lead()).floor_mod(@period())
   min(column, @period() - column)
 }

@@ -1,0 +1,77 @@
+// The text that the command prints.
+import unicode
+import ./compare { Design, Trial, Verdict }
+import ./loom { Block }
+import ./mapping { Mapping }
+import ./phrase { Phrase }
+import ./wording
+
+const columns_per_line = 18
+
+// A line for each mapping, saying how it did.
+pub fn comparison(trials: [Trial], chosen: Mapping?) -> Text {
+  var text = ""
+  for trial in trials {
+    mark = if chosen == trial.mapping { "  <- chosen" } else { "" }
+    text.add("{trial.mapping.name().pad_end(15)}{describe(trial.verdict)}{mark}\n")
+  }
+
+  text
+}
+
+fn describe(verdict: Verdict) -> Text {
+  match verdict {
+    :sound(draft, clarity) =>
+      "clarity {clarity / 10}.{clarity % 10}%, longest skip {draft.longest_skip()}"
+    :too_wide(least_width) => "rejected: needs a width of {least_width}"
+    :long_skip(threads) => "rejected: skips {threads} threads"
+  }
+}
+
+// What the weaver could change when every mapping was rejected.
+pub fn advice(trials: [Trial]) -> Text {
+  skips = trials.filter_map(trial => if trial.verdict is :long_skip(skip) { skip } else { none })
+  if skips.min() is some(skip) { return "Try --max-skip {skip}, or reword the phrase" }
+
+  widths = trials.filter_map(trial => if trial.verdict is :too_wide(width) { width } else { none })
+  least_width = widths.min() else panic("some mapping was rejected")
+  "The phrase and its mirror image need a --width of at least {least_width}"
+}
+
+// The chosen draft, with all that's needed to weave it.
+pub fn instructions(phrase: Phrase, design: Design) -> Text {
+  key = loom.shafts.map(shaft => "Shaft {shaft}: {design.mapping.letters_on(shaft)}\n")
+  directions = wording.directions(design.draft) + [tie_up()]
+  sections = [key.join("")] + repeat_tables(phrase, design) + [directions.join("\n") + "\n"]
+  sections.join("\n")
+}
+
+fn tie_up() -> Text {
+  lifts = Block.all.map(block => {
+    lifted = loom.shafts.filter(shaft => block.lifts(shaft))
+    "{block.label()} lifts {lifted[0]} and {lifted[1]}"
+  })
+
+  "Row {lifts.join(", ")}."
+}
+
+// One repeat, in as many tables as it takes to fit a terminal.
+fn repeat_tables(phrase: Phrase, design: Design) -> List<Text> {
+  threads = design.draft.repeat_threads()
+  rows = design.draft.repeat_rows()
+  var tables = List<Text>()
+  for from in 0..threads.size by columns_per_line {
+    to = min(from + columns_per_line, threads.size)
+    lines: List<List<Text>> = [
+      headed("Column", List.filled_by(to - from, at => "{from + at + 1}")),
+      headed("Letter", threads[from..to].map(thread => wording.label(thread, phrase))),
+      headed("Shaft", threads[from..to].map(thread => "{thread.shaft}")),
+      headed("Row", rows[from..to].map(row => row.label())),
+    ]
+    tables.push(unicode.format_table(lines, []))
+  }
+
+  tables
+}
+
+fn headed(heading: Text, cells: List<Text>) -> List<Text> { [heading] + cells }

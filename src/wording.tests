@@ -1,0 +1,13 @@
+import ./samples { draft_of }
+
+test "one repeat is closed by its first thread, which needs no row" {
+  expect directions(draft_of([1, 2, 3, 4]))[1..3]
+    == ["Thread columns 1-6, then 1: 7 threads.", "Weave rows 1-6: 6 rows."]
+}
+
+test "the edges are parts of a repeat" {
+  expect directions(draft_of([1, 2, 3, 4], spare: 11))[1..3] == [
+    "Thread columns 5-6, then 1-6 (2 times), then 1-4: 18 threads.",
+    "Weave rows 5-6, then 1-6 (2 times), then 1-3: 17 rows.",
+  ]
+}
