@@ -1,7 +1,8 @@
 // Tries every mapping on a phrase, and chooses among them.
 import ./clarity { Clarity }
 import ./draft { Draft, skips_at_most }
-import ./loom { Shaft, Step }
+import ./links
+import ./loom { Shaft }
 import ./mapping { Mapping }
 import ./motif { spells }
 import ./phrase { Phrase }
@@ -35,11 +36,12 @@ fn judge(letter_shafts: [Shaft], limits: Limits) -> Verdict {
   claim if result is :too_wide(least_width) { least_width > limits.width }
 
   anchors = motif.anchors(letter_shafts)
-  threads = motif.link(anchors, List.filled(anchors.size - 1, Step.up))
-  least_width = warp.least_width(threads.size)
+  motif_size = motif.linked_size(anchors)
+  least_width = warp.least_width(motif_size)
   if least_width > limits.width { return :too_wide(least_width) }
 
-  layout = Layout { width: limits.width, motif_size: threads.size }
+  layout = Layout { width: limits.width, motif_size }
+  threads = motif.link(anchors, links.choose(anchors, layout, limits.max_skip))
   draft = Draft(layout, threads)
   skip = draft.longest_skip()
   if skip > limits.max_skip { return :long_skip(skip) }

@@ -17,7 +17,8 @@ pub type Draft {
 
 // The rows are "as drawn in": each pair of neighboring threads gives one row of its block.
 pub fn Draft.new(layout: Layout, motif: [Thread]) -> Draft {
-  proved require motif.size == layout.motif_size and alternates(motif)
+  require motif.size == layout.motif_size
+  proved require alternates(motif)
   claim result.layout == layout and result.threads == layout.fill(motif)
 
   threads = layout.fill(motif)

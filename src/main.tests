@@ -20,23 +20,24 @@ test "the report compares the mappings, and spells out the chosen one" with scen
     result = run_command("Ada --width 21")
     expect result.exit_code == 0
     expect result.stdout.starts_with("""
-      cycle 1234     clarity 37.9%, longest skip 5  <- chosen
-      cycle 1243     clarity 16.0%, longest skip 3
+      cycle 1234     clarity 31.9%, longest skip 7
+      cycle 1243     clarity 15.0%, longest skip 3
       """)
+    expect result.stdout.contains("quarters 1234  clarity 41.7%, longest skip 5  <- chosen\n")
     expect result.stdout.contains("""
-      Shaft 1: AEIMQUY
-      Shaft 2: BFJNRVZ
-      Shaft 3: CGKOSW
-      Shaft 4: DHLPTX
+      Shaft 1: ABCDEFG
+      Shaft 2: HIJKLMN
+      Shaft 3: OPQRSTU
+      Shaft 4: VWXYZ
 
-      Column  1  2  3  4  5  6  7  8
-      Letter  A  D  A  +  +  +  A  D
-      Shaft   1  4  1  2  3  2  1  4
-      Row     D  D  A  B  B  A  D  D
+      Column  1  2  3  4  5  6  7  8  9  10  11  12
+      Letter  A  +  D  +  A  +  +  +  A  +   D   +
+      Shaft   1  4  1  2  1  2  3  2  1  2   1   4
+      Row     D  D  A  A  A  B  B  A  A  A   D   D
 
-      The phrase is in columns 1-5, and then mirrored. A + marks an added thread.
-      Thread columns 7-8, then 1-8 (2 times), then 1-3: 21 threads.
-      Weave rows 7-8, then 1-8 (2 times), then 1-2: 20 rows.
+      The phrase is in columns 1-7, and then mirrored. A + marks an added thread.
+      Thread columns 9-12, then 1-12, then 1-5: 21 threads.
+      Weave rows 9-12, then 1-12, then 1-4: 20 rows.
       Follow each row with one of thin yarn (tabby), lifting 1 and 3, then 2 and 4, in turn.
       Row A lifts 3 and 4, B lifts 1 and 4, C lifts 1 and 2, D lifts 2 and 3.
       """)

@@ -44,6 +44,13 @@ fn has_opposites(shafts: [Shaft]) -> Bool {
   (shafts.has(1) and shafts.has(3)) or (shafts.has(2) and shafts.has(4))
 }
 
+// How many threads the motif will have, whichever steps its links take.
+pub fn linked_size(anchors: [Thread]) -> Size {
+  require anchors.size > 0
+
+  link(anchors, List.filled(anchors.size - 1, Step.up)).size
+}
+
 // Joins the anchors into a motif. Either neighbor of an anchor's shaft will do for the link after
 // it, so `steps` has a choice for each gap between anchors. Gaps that need no link ignore theirs.
 pub fn link(anchors: [Thread], steps: [Step]) -> List<Thread> {

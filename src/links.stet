@@ -1,0 +1,110 @@
+// Chooses a shaft for each added thread. Two would do for each, and the choice decides whether a
+// block grows or ends, so it matters as much to the pattern as the mapping does.
+//
+// This only proposes. The draft that comes of it is measured before it's accepted.
+import ./clarity
+import ./loom { Block, Step }
+import ./motif { Thread }
+import ./warp { Layout }
+
+// How good some runs of rows are.
+data Merit {
+  skip: Int,  // Their longest skip, or the limit if that's more, since any skip within it will do.
+  boldness: Int,
+}
+
+fn Merit.rank(self) -> (Int, Int) { (-@skip, @boldness) }
+
+// Neighboring rows of one block.
+data Run { block: Block?, rows: Size, is_first: Bool }
+
+// One way of threading the motif as far as some anchor.
+data Route {
+  merit: Merit,  // Of the runs that have ended.
+  run: Run,      // The one that may still grow.
+}
+
+// The merit once the open run has ended too. A repeat has each run twice, but at either end of the
+// motif the two are joined.
+fn Route.ended(self, layout: Layout, is_last: Bool) -> Merit {
+  rows = @run.rows
+  joined = if is_last {
+    rows
+  } else if @run.is_first {
+    min(rows, layout.after_first_repeat())
+  } else {
+    0
+  }
+
+  boldness = if joined > 0 { clarity.boldness(rows + joined) } else { 2 * clarity.boldness(rows) }
+  Merit { skip: max(@merit.skip, rows + joined + 1), boldness: @merit.boldness + boldness }
+}
+
+fn Route.add_row(edit self, block: Block, layout: Layout) {
+  if @run.block is some(open) and open != block {
+    @merit = @ended(layout, is_last: false)
+    @run = Run { block, rows: 1, is_first: false }
+  } else {
+    @run = Run { ..@run, block, rows: @run.rows + 1 }
+  }
+}
+
+fn Route.across_gap(self, from: Thread, to: Thread, step: Step, layout: Layout) -> Route {
+  var route = self, shaft = from.shaft
+  if not loom.alternate(shaft, to.shaft) {
+    shaft = step.from(shaft)
+    route.add_row(loom.block_of(from.shaft, shaft), layout)
+  }
+
+  route.add_row(loom.block_of(shaft, to.shaft), layout)
+  route
+}
+
+// A route, and how it follows on from the routes to the anchor before.
+data Arrival { route: Route, previous: Size, step: Step }
+
+// Returns the steps for `motif.link` that make the boldest blocks within the limit. If none keep
+// to it, they're those that come closest.
+pub fn choose(anchors: [Thread], layout: Layout, max_skip: Int) -> List<Step> {
+  require anchors.size >= 2
+  claim result.size == anchors.size - 1
+
+  start = Route {
+    merit: Merit { skip: max_skip, boldness: 0 },
+    run: Run { block: none, rows: 0, is_first: true },
+  }
+
+  var routes: List<Route> = [start], gaps = List<List<Arrival>>()
+  for at in 1..anchors.size {
+    arrivals = cross_gap(routes, anchors[at - 1], anchors[at], layout)
+    routes = arrivals.map(arrival => arrival.route)
+    gaps.push(arrivals)
+  }
+
+  var best = routes.find_max_by(route => route.ended(layout, is_last: true).rank())
+    else panic("every route can be continued")
+  var steps = List.filled(gaps.size, Step.up)
+  for at, arrivals in reverse gaps {
+    steps[at] = arrivals[best].step
+    best = arrivals[best].previous
+  }
+
+  steps
+}
+
+// Routes that end in the same run have the same future, so only the best of those is kept.
+fn cross_gap(routes: [Route], from: Thread, to: Thread, layout: Layout) -> List<Arrival> {
+  var best = Map<Run, Arrival>()
+  for previous, before in routes {
+    for step in Step.all {
+      route = before.across_gap(from, to, step, layout)
+      if best.get(route.run) is some(rival) and rival.route.merit.rank() >= route.merit.rank() {
+        continue
+      }
+
+      best[route.run] = Arrival { route, previous, step }
+    }
+  }
+
+  best.values()
+}

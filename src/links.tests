@@ -1,0 +1,55 @@
+import ./draft { Draft }
+import ./loom { Shaft }
+
+fn chosen(letter_shafts: [Shaft], max_skip: Int) -> Text {
+  anchors = motif.anchors(letter_shafts)
+  layout = Layout { width: 999, motif_size: motif.linked_size(anchors) }
+  motif.link(anchors, choose(anchors, layout, max_skip)).map(thread => "{thread.shaft}").join("")
+}
+
+test "a block grows as far as the limit allows" {
+  expect chosen([3, 4, 1, 1, 1, 2, 3], 6) == "341212123"
+  expect chosen([3, 4, 1, 1, 1, 2, 3], 4) == "341412123"
+  expect chosen([3, 4, 1, 1, 1, 2, 3], 3) == "341214123"
+}
+
+type FewShafts = List<Shaft> where 1 <= it.size <= 8
+type SmallLimit = Int where 1 <= it <= 12
+type Spare = Int where 0 <= it <= 40
+
+fn every_draft(anchors: [Thread], layout: Layout) -> List<Draft> {
+  gaps = anchors.size - 1
+  List.filled_by(1 << gaps, bits => {
+    steps = List.filled_by(gaps, at => Step.all[(bits >> at) & 1])
+    Draft(layout, motif.link(anchors, steps))
+  })
+}
+
+test "a mapping is rejected only if no choice of added threads could save it" (
+  letter_shafts: FewShafts,
+  max_skip: SmallLimit,
+  spare: Spare,
+) {
+  anchors = motif.anchors(letter_shafts)
+  motif_size = motif.linked_size(anchors)
+  layout = Layout { width: warp.least_width(motif_size) + spare, motif_size }
+  found = Draft(layout, motif.link(anchors, choose(anchors, layout, max_skip))).longest_skip()
+  for other in every_draft(anchors, layout) { expect found <= max(other.longest_skip(), max_skip) }
+}
+
+// The boldness of one repeat's worth of whole runs.
+fn boldness(draft: Draft) -> Int {
+  start = draft.rows.find_where(row => row != draft.rows[0]) else panic("there are two blocks")
+  rows = draft.rows[start..start + draft.layout.period()]
+  rows.chunks_by(row => row).sum(run => clarity.boldness(run.size))
+}
+
+test "no other choice within the limit is bolder" (letter_shafts: FewShafts, max_skip: SmallLimit) {
+  anchors = motif.anchors(letter_shafts)
+  motif_size = motif.linked_size(anchors)
+  layout = Layout { width: 4 * motif_size, motif_size }
+  found = boldness(Draft(layout, motif.link(anchors, choose(anchors, layout, max_skip))))
+  for other in every_draft(anchors, layout) {
+    if other.longest_skip() <= max_skip { expect boldness(other) <= found }
+  }
+}
