@@ -1,7 +1,8 @@
-// coverlet PHRASE --width THREADS [--max-skip THREADS]
+// coverlet PHRASE --width THREADS [--max-skip THREADS] [--out FOLDER]
 import cli
 import io
 import system
+import ./cloth_picture
 import ./compare { Limits }
 import ./phrase
 import ./report
@@ -13,10 +14,14 @@ data Options {
   phrase: Text,           // the name or words to hide
   width: Threads,         // how many warp threads wide the cloth is
   max_skip: Threads = 9,  // the most threads that the pattern yarn may skip
+  out: cli.File?,         // where to save the pictures (coverlet by default)
 }
 
 Options is cli.Cli {
-  phrase as "PHRASE", width as "-w --width THREADS", max_skip as "-s --max-skip THREADS"
+  phrase as "PHRASE",
+  width as "-w --width THREADS",
+  max_skip as "-s --max-skip THREADS",
+  out as "-o --out FOLDER"
 }
 
 type Failure = no_letters | all_rejected(advice: Text)
@@ -31,6 +36,9 @@ fn run(options: Options) {
     fail Failure.all_rejected(report.advice(trials))
   }
 
+  folder: Path = if options.out is some(named) { named.path() } else { "coverlet" }
+  io.make_folders(folder)
+  io.save("{folder}/cloth.svg", cloth_picture.draw(words, design.draft))
   io.write_stdout("{comparison}\n{report.instructions(words, design)}")
 }
 

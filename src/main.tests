@@ -1,5 +1,6 @@
 // These tests run the real main on a simulated machine.
-import server/scenarios { CommandResult, run_command }
+import server/scenarios { CommandResult, run_command, read_file, write_file }
+import ./weaver
 
 fn with_tool(scene: fn()) { scenarios.run(main, autostart: false, scene) }
 
@@ -54,5 +55,70 @@ test "if every mapping is rejected, the weaver is told what to change" with scen
     expect result.exit_code == 1
     expect result.stdout.contains("cycle 1243     rejected: {verdict}\n")
     expect result.stderr == "coverlet: every mapping was rejected. {advice}.\n"
+    expect read_file("coverlet/cloth.svg") is none
   })
+}
+
+test "a picture that can't be saved is reported" with scenarios {
+  with_tool(() => {
+    write_file("taken", "a file, where the folder should go")
+    result = run_command("Ada -w 21 -o taken")
+    expect result.exit_code == 3
+    expect result.stderr.starts_with("coverlet: \"taken")
+  })
+}
+
+// Runs the command, weaves what it printed, and holds the result to the spec.
+fn check_by_weaving(name: Str, width: Int, max_skip: Int) {
+  result = run_command("{name} -w {width} -s {max_skip} -o woven")
+  expect result.exit_code == 0
+
+  warp = weaver.thread_loom(result.stdout)
+  expect warp.shafts.size == width
+  for at in 1..width { expect (warp.shafts[at - 1] + warp.shafts[at]) % 2 == 1 }
+
+  expect warp.labels.filter(label => label != "+").join("").contains(name)
+  for at, label in warp.labels {
+    expect label == "+" or weaver.key(result.stdout, warp.shafts[at]).contains(label)
+  }
+
+  mirrored = warp.shafts.first_items(if width % 2 == 0 { width - 1 } else { width })
+  expect mirrored == mirrored.reversed()
+
+  cloth = weaver.weave(result.stdout)
+  for side in ["-", "|"] {
+    expect not cloth.any(row => row.contains(side.repeat(max_skip + 1)))
+  }
+
+  expect weaver.look_at(read_file("woven/cloth.svg") else panic("it was saved")) == cloth
+}
+
+test "awkward names make sound cloth" with scenarios {
+  name = each("A", "AA", "AB", "ZZZZZZZZZZZZ", "HANNAH", "ABCDEFGHIJKLMNOPQRSTUVWXYZ")
+  width = each(120, 121)
+  with_tool(() => check_by_weaving(name, width, 5))
+}
+
+type Name = List<phrase.Place> where 1 <= it.size <= 16
+type Width = Int where 1 <= it <= 120
+type Limit = Int where 1 <= it <= 14
+
+test "a weaver who takes the command's advice gets sound cloth that matches the picture" (
+  places: Name,
+  first_width: Width,
+  first_limit: Limit,
+) with scenarios {
+  name = places.map(place => "{Char('A' + u8(place))}").join("")
+  with_tool(() => {
+    width = advised("{name} -w {first_width} -s {first_limit}", "at least ") else first_width
+    max_skip = advised("{name} -w {width} -s {first_limit}", "--max-skip ") else first_limit
+    check_by_weaving(name, width, max_skip)
+  })
+}
+
+// The number that follows these words in the command's advice, if it gives any.
+fn advised(arguments: Str, words: Str) -> Int? {
+  result = run_command(arguments)
+  rest = try result.stderr.cut_text(words).1
+  rest.cut(',').0.cut('.').0.to_int()
 }

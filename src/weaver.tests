@@ -1,0 +1,78 @@
+// Plays a weaver who has only the command's output to go on. It calls none of the program's code.
+
+pub data Warp { labels: List<Text>, shafts: List<Int> }
+
+fn number(text: Str) -> Int { text.to_int() else panic("that's a number") }
+
+fn after(text: Str, marker: Str) -> Str {
+  text.cut_text(marker).1 else panic("the marker is there")
+}
+
+// The cells of every table row that has this heading.
+pub fn cells(report: Str, heading: Str) -> List<Text> {
+  var found = List<Text>()
+  for line in report.lines() {
+    rest = line.strip_prefix("{heading}  ") else continue
+    for word in rest.words() { found.push(word) }
+  }
+
+  found
+}
+
+// Follows directions such as "5-6, then 1-6 (2 times), then 1".
+fn follow(report: Str, opening: Str, repeat: [Text]) -> List<Text> {
+  var items = List<Text>()
+  for part in after(report, opening).cut(':').0.split_text(", then ") {
+    (span, times) = part.trim_suffix(" times)").cut_text(" (")
+    (first, last) = span.cut('-')
+    for _ in 0..number(times else "1") {
+      items.extend(repeat[number(first) - 1..number(last else first)])
+    }
+  }
+
+  items
+}
+
+pub fn thread_loom(report: Str) -> Warp {
+  Warp {
+    labels: follow(report, "Thread columns ", cells(report, "Letter")),
+    shafts: follow(report, "Thread columns ", cells(report, "Shaft")).map(shaft => number(shaft)),
+  }
+}
+
+// The letters that the key puts on this shaft.
+pub fn key(report: Str, shaft: Int) -> Text { after(report, "Shaft {shaft}: ").cut('\n').0 }
+
+// A line for each pattern row, with - where its yarn shows and | where a lifted thread hides it.
+pub fn weave(report: Str) -> List<Text> {
+  shafts = thread_loom(report).shafts
+  follow(report, "Weave rows ", cells(report, "Row")).map(row => {
+    lifted = after(report, "{row} lifts ").first_bytes("1 and 2".size)
+    shafts.map(shaft => if lifted.contains("{shaft}") { "|" } else { "-" }).join("")
+  })
+}
+
+pub fn attribute(element: Str, name: Str) -> Int { number(after(element, " {name}='").cut('\'').0) }
+
+// Reads a picture of the cloth into lines like those from `weave`.
+pub fn look_at(picture: Str) -> List<Text> {
+  cell = 6
+  ground = after(picture, "<rect class='ground'")
+  placed = picture.lines().filter(line => line.starts_with("<use "))
+  var rows = List<Text>()
+  for at, line in placed {
+    expect attribute(line, "x") == attribute(ground, "x")
+    expect attribute(line, "y") == attribute(placed[0], "y") + at * cell
+
+    id = after(line, "#").cut('\'').0
+    var row: List<Str> = List.filled(attribute(ground, "width") / cell, "|")
+    for skip in after(picture, "<g id='{id}'>\n").cut_text("</g>").0.lines() {
+      from = attribute(skip, "x") / cell
+      for thread in from..from + attribute(skip, "width") / cell { row[thread] = "-" }
+    }
+
+    rows.push(row.join(""))
+  }
+
+  rows
+}
