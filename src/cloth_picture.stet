@@ -1,8 +1,6 @@
 // Draws the woven cloth: indigo wool over a ground of unbleached cotton.
 import markup
 import ./draft { Draft }
-import ./loom { Block }
-import ./motif { Thread }
 import ./phrase { Phrase }
 import ./svg
 
@@ -19,7 +17,7 @@ const materials: Html = """
   .table \{ fill: #57463a }
   .ground \{ fill: url(#plain-weave) }
   .fringe \{ fill: url(#bare-warp) }
-  .skip \{ fill: url(#wool) }
+  .yarn \{ fill: url(#wool) }
   </style>
   <defs>
   <pattern id="plain-weave" width="12" height="12" patternUnits="userSpaceOnUse">
@@ -39,37 +37,15 @@ const materials: Html = """
 
   """
 
-// There are only four different rows, so each is drawn once and then placed. That keeps the file's
-// size in step with the width, and not with the area.
 pub fn draw(phrase: Phrase, draft: Draft) -> Text {
   width = draft.threads.size * cell
   height = draft.rows.size * cell + 2 * hem
-  shapes = Block.all.map(block => row_shape(block, draft.threads))
   var parts: List<Html> = [
     materials,
-    "<defs>\n{shapes}</defs>\n",
     svg.rect("table", 0, 0, width + 2 * margin, height + 2 * margin),
     svg.rect("fringe", margin, margin - fringe, width, height + 2 * fringe),
     svg.rect("ground", margin, margin, width, height),
   ]
-  for at, row in draft.rows {
-    parts.push("<use href='#row-{Int(row)}' x='{margin}' y='{margin + hem + at * cell}'/>\n")
-  }
-
+  parts += svg.pattern_yarn(draft.threads, draft.rows, margin, margin + hem, cell, rounding: 2)
   svg.document("{phrase.text}: the cloth", width + 2 * margin, height + 2 * margin, parts)
-}
-
-// The pattern yarn that shows on the face in one row.
-fn row_shape(row: Block, threads: [Thread]) -> Html {
-  var skips = List<Html>(), x = 0
-  for run in threads.chunks_by(thread => row.lifts(thread.shaft)) {
-    width = run.size * cell
-    if not row.lifts(run[0].shaft) {
-      skips.push("<rect class='skip' x='{x}' width='{width}' height='{cell}' rx='2'/>\n")
-    }
-
-    x += width
-  }
-
-  "<g id='row-{Int(row)}'>\n{skips}</g>\n"
 }

@@ -4,6 +4,7 @@ import io
 import system
 import ./cloth_picture
 import ./compare { Limits }
+import ./draft_picture
 import ./phrase
 import ./report
 
@@ -38,8 +39,10 @@ fn run(options: Options) {
 
   folder: Path = if options.out is some(named) { named.path() } else { "coverlet" }
   io.make_folders(folder)
+  io.save("{folder}/draft.svg", draft_picture.draw(words, design))
   io.save("{folder}/cloth.svg", cloth_picture.draw(words, design.draft))
   io.write_stdout("{comparison}\n{report.instructions(words, design)}")
+  io.write_stdout("\nSaved draft.svg and cloth.svg in {folder}\n")
 }
 
 fn report_error(exit_code: u8, message: Str) -> u8 {

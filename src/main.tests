@@ -55,7 +55,7 @@ test "if every mapping is rejected, the weaver is told what to change" with scen
     expect result.exit_code == 1
     expect result.stdout.contains("cycle 1243     rejected: {verdict}\n")
     expect result.stderr == "coverlet: every mapping was rejected. {advice}.\n"
-    expect read_file("coverlet/cloth.svg") is none
+    expect read_file("coverlet/cloth.svg") is none and read_file("coverlet/draft.svg") is none
   })
 }
 

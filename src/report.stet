@@ -40,10 +40,10 @@ pub fn advice(trials: [Trial]) -> Text {
 
 // The chosen draft, with all that's needed to weave it.
 pub fn instructions(phrase: Phrase, design: Design) -> Text {
-  key = loom.shafts.map(shaft => "Shaft {shaft}: {design.mapping.letters_on(shaft)}\n")
-  directions = wording.directions(design.draft) + [tie_up()]
-  sections = [key.join("")] + repeat_tables(phrase, design) + [directions.join("\n") + "\n"]
-  sections.join("\n")
+  key = wording.key(design.mapping).join("\n")
+  tables = repeat_tables(phrase, design).join("\n")
+  directions = wording.directions(design.draft).join("\n")
+  "{key}\n\n{tables}\n{directions}\n{tie_up()}\n"
 }
 
 fn tie_up() -> Text {

@@ -54,10 +54,9 @@ pub fn weave(report: Str) -> List<Text> {
 
 pub fn attribute(element: Str, name: Str) -> Int { number(after(element, " {name}='").cut('\'').0) }
 
-// Reads a picture of the cloth into lines like those from `weave`.
-pub fn look_at(picture: Str) -> List<Text> {
-  cell = 6
-  ground = after(picture, "<rect class='ground'")
+// Reads a picture into lines like those from `weave`. The first rect of the class spans the warp.
+pub fn look_at(picture: Str, class: Str = "ground", cell: Int = 6) -> List<Text> {
+  ground = after(picture, "<rect class='{class}'")
   placed = picture.lines().filter(line => line.starts_with("<use "))
   var rows = List<Text>()
   for at, line in placed {

@@ -1,13 +1,19 @@
 // What a draft says to the weaver, in words that the report and the pictures share.
 import ./draft { Draft }
+import ./loom
+import ./mapping { Mapping }
 import ./motif { Thread }
 import ./phrase { Phrase }
 import ./warp { Layout }
 
-pub const added_mark = "+"
+const added_mark = "+"
 
 pub fn label(thread: Thread, phrase: Phrase) -> Text {
   if thread.letter is some(at) { phrase.letters[at].text } else { added_mark }
+}
+
+pub fn key(mapping: Mapping) -> List<Text> {
+  loom.shafts.map(shaft => "Shaft {shaft}: {mapping.letters_on(shaft)}")
 }
 
 // How to get the whole cloth from the one repeat that's written out.

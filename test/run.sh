@@ -21,6 +21,11 @@ expect_text() {
 expect_exit 0 "$PROGRAM" 'Ada Lovelace' --width 201
 expect_text out '<- chosen'
 expect_text out '201 threads'
+expect_text coverlet/draft.svg 'Ada Lovelace: the draft'
+expect_text coverlet/cloth.svg 'Ada Lovelace: the cloth'
+
+expect_exit 0 "$PROGRAM" Jo --width 40 --out gifts/jo
+expect_text gifts/jo/draft.svg '</svg>'
 
 expect_exit 1 "$PROGRAM" 'Ada Lovelace' --width 201 --max-skip 2
 expect_text err 'every mapping was rejected'
