@@ -4,10 +4,10 @@ import ./loom { Block }
 
 pub type Clarity = Int where 0 <= it <= 1000  // In tenths of a percent.
 
-const full_boldness = 3
+const full_boldness = 2
 
 // What a run of rows of one block is worth. It's one thread wider than it has rows, so blocks of
-// two threads earn nothing, and those of five or more earn full marks for each row.
+// two threads earn nothing, and those of four or more earn full marks for each row.
 pub fn boldness(rows: Size) -> Int { rows * min(rows - 1, full_boldness) }
 
 pub fn of(rows: [Block]) -> Clarity {
@@ -20,6 +20,8 @@ pub fn of(rows: [Block]) -> Clarity {
   // This is 4 if all the blocks are used equally, 2 if just two are, and so on.
   blocks_in_use =
     1.0 / Block.all.sum(block => (F64(rows.count(row => row == block)) / total).powi(2))
-  score = 1000.0 * bold_share * blocks_in_use / 4.0
+
+  // Variety is squared, or bold checks in two blocks would beat finer figures in four.
+  score = 1000.0 * bold_share * (blocks_in_use / 4.0).powi(2)
   score.round().to_int(0, 1000) else panic("both shares are between 0 and 1")
 }

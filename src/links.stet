@@ -18,10 +18,13 @@ fn Merit.rank(self) -> (Int, Int) { (-@skip, @boldness) }
 // Neighboring rows of one block.
 data Run { block: Block?, rows: Size, is_first: Bool }
 
+type BlockSet = [Bool; 4]
+
 // One way of threading the motif as far as some anchor.
 data Route {
   merit: Merit,  // Of the runs that have ended.
   run: Run,      // The one that may still grow.
+  used: BlockSet,
 }
 
 // The merit once the open run has ended too. A repeat has each run twice, but at either end of the
@@ -40,7 +43,14 @@ fn Route.ended(self, layout: Layout, is_last: Bool) -> Merit {
   Merit { skip: max(@merit.skip, rows + joined + 1), boldness: @merit.boldness + boldness }
 }
 
+// Like clarity, this rewards variety, but it only knows which blocks are used and not how evenly.
+fn Route.final_merit(self, layout: Layout) -> Merit {
+  merit = @ended(layout, is_last: true)
+  Merit { ..merit, boldness: merit.boldness * @used.count(is_used => is_used).pow(2) }
+}
+
 fn Route.add_row(edit self, block: Block, layout: Layout) {
+  @used[Int(block)] = true
   if @run.block is some(open) and open != block {
     @merit = @ended(layout, is_last: false)
     @run = Run { block, rows: 1, is_first: false }
@@ -63,8 +73,8 @@ fn Route.across_gap(self, from: Thread, to: Thread, step: Step, layout: Layout) 
 // A route, and how it follows on from the routes to the anchor before.
 data Arrival { route: Route, previous: Size, step: Step }
 
-// Returns the steps for `motif.link` that make the boldest blocks within the limit. If none keep
-// to it, they're those that come closest.
+// Returns the steps for `motif.link` that make the boldest and most varied blocks within the limit.
+// If none keep to it, they're those that come closest.
 pub fn choose(anchors: [Thread], layout: Layout, max_skip: Int) -> List<Step> {
   require anchors.size >= 2
   claim result.size == anchors.size - 1
@@ -72,6 +82,7 @@ pub fn choose(anchors: [Thread], layout: Layout, max_skip: Int) -> List<Step> {
   start = Route {
     merit: Merit { skip: max_skip, boldness: 0 },
     run: Run { block: none, rows: 0, is_first: true },
+    used: [false; 4],
   }
 
   var routes: List<Route> = [start], gaps = List<List<Arrival>>()
@@ -81,7 +92,7 @@ pub fn choose(anchors: [Thread], layout: Layout, max_skip: Int) -> List<Step> {
     gaps.push(arrivals)
   }
 
-  var best = routes.find_max_by(route => route.ended(layout, is_last: true).rank())
+  var best = routes.find_max_by(route => route.final_merit(layout).rank())
     else panic("every route can be continued")
   var steps = List.filled(gaps.size, Step.up)
   for at, arrivals in reverse gaps {
@@ -92,17 +103,19 @@ pub fn choose(anchors: [Thread], layout: Layout, max_skip: Int) -> List<Step> {
   steps
 }
 
-// Routes that end in the same run have the same future, so only the best of those is kept.
+// Routes that have used the same blocks and end in the same run have the same future, so only the
+// best of those is kept.
 fn cross_gap(routes: [Route], from: Thread, to: Thread, layout: Layout) -> List<Arrival> {
-  var best = Map<Run, Arrival>()
+  var best = Map<(Run, BlockSet), Arrival>()
   for previous, before in routes {
     for step in Step.all {
       route = before.across_gap(from, to, step, layout)
-      if best.get(route.run) is some(rival) and rival.route.merit.rank() >= route.merit.rank() {
+      state = (route.run, route.used)
+      if best.get(state) is some(rival) and rival.route.merit.rank() >= route.merit.rank() {
         continue
       }
 
-      best[route.run] = Arrival { route, previous, step }
+      best[state] = Arrival { route, previous, step }
     }
   }
 

@@ -8,7 +8,12 @@ fn chosen(letter_shafts: [Shaft], max_skip: Int) -> Text {
 }
 
 test "a block grows as far as the limit allows" {
-  expect chosen([3, 4, 1, 1, 1, 2, 3], 6) == "341212123"
+  expect chosen([3, 4, 1, 2, 1, 1, 2, 3], 6) == "341212123"
+  expect chosen([3, 4, 1, 2, 1, 1, 2, 3], 5) == "341214123"
+}
+
+test "two blocks of four threads beat one of six beside one of two" {
+  expect chosen([3, 4, 1, 1, 1, 2, 3], 6) == "341412123"
   expect chosen([3, 4, 1, 1, 1, 2, 3], 4) == "341412123"
   expect chosen([3, 4, 1, 1, 1, 2, 3], 3) == "341214123"
 }
@@ -37,14 +42,17 @@ test "a mapping is rejected only if no choice of added threads could save it" (
   for other in every_draft(anchors, layout) { expect found <= max(other.longest_skip(), max_skip) }
 }
 
-// The boldness of one repeat's worth of whole runs.
+// The boldness of one repeat's worth of whole runs, weighted by how many blocks they use.
 fn boldness(draft: Draft) -> Int {
   start = draft.rows.find_where(row => row != draft.rows[0]) else panic("there are two blocks")
   rows = draft.rows[start..start + draft.layout.period()]
-  rows.chunks_by(row => row).sum(run => clarity.boldness(run.size))
+  rows.chunks_by(row => row).sum(run => clarity.boldness(run.size)) * Set.of(rows).size.pow(2)
 }
 
-test "no other choice within the limit is bolder" (letter_shafts: FewShafts, max_skip: SmallLimit) {
+test "no other choice within the limit is bolder for its variety" (
+  letter_shafts: FewShafts,
+  max_skip: SmallLimit,
+) {
   anchors = motif.anchors(letter_shafts)
   motif_size = motif.linked_size(anchors)
   layout = Layout { width: 4 * motif_size, motif_size }

@@ -21,10 +21,10 @@ test "the report compares the mappings, and spells out the chosen one" with scen
     result = run_command("Ada --width 21")
     expect result.exit_code == 0
     expect result.stdout.starts_with("""
-      cycle 1234     clarity 31.9%, longest skip 7
-      cycle 1243     clarity 15.0%, longest skip 3
+      cycle 1234     clarity 22.6%, longest skip 5
+      cycle 1243     clarity 23.1%, longest skip 3
       """)
-    expect result.stdout.contains("quarters 1234  clarity 41.7%, longest skip 5  <- chosen\n")
+    expect result.stdout.contains("quarters 1234  clarity 30.1%, longest skip 5  <- chosen\n")
     expect result.stdout.contains("""
       Shaft 1: ABCDEFG
       Shaft 2: HIJKLMN
@@ -33,8 +33,8 @@ test "the report compares the mappings, and spells out the chosen one" with scen
 
       Column  1  2  3  4  5  6  7  8  9  10  11  12
       Letter  A  +  D  +  A  +  +  +  A  +   D   +
-      Shaft   1  4  1  2  1  2  3  2  1  2   1   4
-      Row     D  D  A  A  A  B  B  A  A  A   D   D
+      Shaft   1  2  1  4  1  4  3  4  1  4   1   2
+      Row     A  A  D  D  D  C  C  D  D  D   A   A
 
       The phrase is in columns 1-7, and then mirrored. A + marks an added thread.
       Thread columns 9-12, then 1-12, then 1-5: 21 threads.
