@@ -27,6 +27,16 @@ Options is cli.Cli {
 
 type Failure = no_letters | all_rejected(advice: Text)
 
+// A draft mustn't end up beside another run's cloth. So runs take turns, and the old cloth goes
+// first, in case this run is cut short.
+fn save(folder: Path, draft: Str, cloth: Str) {
+  io.make_folders(folder)
+  _lock = io.lock("{folder}/")
+  io.remove("{folder}/cloth.svg")
+  io.save("{folder}/draft.svg", draft)
+  io.save("{folder}/cloth.svg", cloth)
+}
+
 fn run(options: Options) {
   words = phrase.parse(options.phrase) else fail Failure.no_letters
   trials = compare.try_all(words, Limits { width: options.width, max_skip: options.max_skip })
@@ -38,9 +48,7 @@ fn run(options: Options) {
   }
 
   folder: Path = if options.out is some(named) { named.path() } else { "coverlet" }
-  io.make_folders(folder)
-  io.save("{folder}/draft.svg", draft_picture.draw(words, design))
-  io.save("{folder}/cloth.svg", cloth_picture.draw(words, design.draft))
+  save(folder, draft_picture.draw(words, design), cloth_picture.draw(words, design.draft))
   io.write_stdout("{comparison}\n{report.instructions(words, design)}")
   io.write_stdout("\nSaved draft.svg and cloth.svg in {folder}\n")
 }

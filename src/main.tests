@@ -1,5 +1,5 @@
 // These tests run the real main on a simulated machine.
-import server/scenarios { CommandResult, run_command, read_file, write_file }
+import server/scenarios { CommandResult, check_concurrent, run_command, read_file, write_file }
 import ./weaver
 
 fn with_tool(scene: fn()) { scenarios.run(main, autostart: false, scene) }
@@ -121,4 +121,8 @@ fn advised(arguments: Str, words: Str) -> Int? {
   result = run_command(arguments)
   rest = try result.stderr.cut_text(words).1
   rest.cut(',').0.cut('.').0.to_int()
+}
+
+test "two runs at once leave the draft and the cloth of just one" with scenarios {
+  with_tool(() => check_concurrent("Ada -w 21", "Jo -w 15"))
 }

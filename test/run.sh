@@ -32,3 +32,9 @@ expect_text err 'every mapping was rejected'
 
 expect_exit 0 "$PROGRAM" --help
 expect_text out usage
+
+# A run that can't replace the old cloth leaves the old draft with it.
+rm gifts/jo/cloth.svg
+mkdir -p gifts/jo/cloth.svg/in-the-way
+expect_exit 3 "$PROGRAM" Ada --width 40 --out gifts/jo
+expect_text gifts/jo/draft.svg 'Jo: the draft'
