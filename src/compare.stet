@@ -4,7 +4,7 @@ import ./draft { Draft, skips_at_most }
 import ./links
 import ./loom { Shaft }
 import ./mapping { Mapping }
-import ./motif { spells }
+import ./motif { Thread, spells }
 import ./phrase { Phrase }
 import ./warp { Layout }
 
@@ -21,11 +21,17 @@ pub data Trial { mapping: Mapping, verdict: Verdict }
 // The chosen mapping, and the draft that it gives.
 pub data Design { mapping: Mapping, draft: Draft, clarity: Clarity }
 
-// The draft keeps to the limits, and its first whole repeat begins with the letters.
+spec fn is_mirrored(threads: [Thread]) -> Bool {
+  every at, thread in threads { thread == threads[threads.size - 1 - at] }
+}
+
+// The draft keeps to the limits, and its first whole repeat is the letters and then their mirror
+// image.
 spec fn is_as_asked(draft: Draft, letter_shafts: [Shaft], limits: Limits) -> Bool {
   start = draft.layout.lead()
   draft.threads.size == limits.width
     and spells(draft.threads[start..start + draft.layout.motif_size], letter_shafts)
+    and is_mirrored(draft.threads[start..start + 2 * draft.layout.motif_size - 1])
     and every row in draft.rows { skips_at_most(draft.threads, row, limits.max_skip) }
 }
 

@@ -10,9 +10,12 @@ pub type Draft {
 }
   claim alternates(@threads)
   claim @threads.size == @layout.width and @rows.size == @threads.size - 1
-  // Row n shows its yarn over threads n and n + 1, so a diagonal runs from corner to corner.
+  // Row n shows its yarn over threads n and n + 1, so a diagonal runs from corner to corner. It
+  // lifts both of the other shafts.
   claim every at, row in @rows {
-    not row.lifts(@threads[at].shaft) and not row.lifts(@threads[at + 1].shaft)
+    every shaft in 1..=4 {
+      row.lifts(shaft) == (shaft != @threads[at].shaft and shaft != @threads[at + 1].shaft)
+    }
   }
 
 // The rows are "as drawn in": each pair of neighboring threads gives one row of its block.
