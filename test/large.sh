@@ -1,0 +1,19 @@
+#!/bin/sh
+# Runs the built program, $PROGRAM, on far more than any loom could hold.
+set -eu
+
+expect_count() {
+  found=$(grep -c -- "$2" "$1")
+  [ "$found" = "$3" ] || { echo "expected $3 of '$2' in $1, but found $found"; exit 1; }
+}
+
+# 35,000 letters.
+phrase=$(awk 'BEGIN { for (i = 0; i < 1000; i++) printf "The quick brown fox jumps over the lazy dog. " }')
+"$PROGRAM" "$phrase" --width 200001 > out
+expect_count coverlet/draft.svg "class='letter'" 35000
+expect_count coverlet/cloth.svg '<use ' 200000
+
+# One letter over and over gives the most ways of adding threads.
+phrase=$(awk 'BEGIN { for (i = 0; i < 500; i++) printf "A" }')
+"$PROGRAM" "$phrase" --width 4001 > out
+expect_count coverlet/draft.svg "class='letter'" 500
