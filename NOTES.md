@@ -4,7 +4,7 @@
 - **What is a width measured in?** Here it's warp threads, and the cloth has exactly that many.
 - **Can an even width be mirrored?** Not exactly, since its two middle threads would share a shaft. Alternation wins, and the right edge has one thread more than the left.
 - **Does a skip on the back count?** Here it does, since it snags just as one on the face does.
-- **What makes a pattern clear?** Here it's bold blocks, with all four of them in even use.
+- **What makes a pattern clear?** Here it's blocks of four threads or more, with all four blocks in even use. The score was tuned by eye.
 
 ## Rules that must always hold
 1. Odd and even shafts alternate across my whole warp, at mirrors and repeats too.
@@ -14,3 +14,15 @@
 5. The order of the rows follows from the threading.
 6. I get the clearest mapping that wasn't rejected, and I'm refused only if they all were.
 7. If I weave what the draft says, I get the cloth in the picture.
+
+## Other rules
+- Spaces, punctuation and symbols get no thread, and a phrase with nothing else is refused.
+- Case is ignored, and a letter with an accent goes with its plain one. Digits go with A to J. Any other letter, such as Ø or Я, takes a place in the alphabet by its Unicode number.
+- One thread is added between two letters that are both on odd shafts or both on even ones. Its shaft is chosen first to keep to the skip limit, and then for bold and varied blocks.
+- If a mapping puts every letter on one shaft, or on two neighboring ones, two threads are added after the last letter, to tie the pattern yarn down.
+- A mirror turns on a single thread, which isn't doubled. So there's always a skip of at least 3.
+- Whole repeats are centered, and the pattern carries on to each edge. No border or selvedge threads are added.
+- A mapping is also rejected if the width can't hold its phrase and mirror image.
+- Of mappings with the same score, the first in the printed list wins.
+- The draft reads from left to right and from top to bottom, and its tie-up shows the shafts that rise.
+- A run replaces the pictures in its folder, unless every mapping was rejected. It never leaves a draft beside another run's cloth.
