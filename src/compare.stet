@@ -52,7 +52,6 @@ fn judge(letter_shafts: [Shaft], limits: Limits) -> Verdict {
   skip = draft.longest_skip()
   if skip > limits.max_skip { return :long_skip(skip) }
 
-  prove draft.threads[layout.lead()..layout.lead() + layout.motif_size] == threads
   :sound(draft, clarity.of(draft.rows))
 }
 

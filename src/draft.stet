@@ -64,8 +64,11 @@ fn longest_skip_in(row: Block, threads: [Thread]) -> Size {
 
   var longest: Size = 0, start = 0
   for at, thread in threads {
+    // The yarn changed sides at `start`, so the skip in progress can't reach back past it.
     invariant start == 0
       or (0 < start < at and row.lifts(threads[start].shaft) != row.lifts(threads[start - 1].shaft))
+
+    // No skip among the threads so far is longer than `longest`.
     invariant every from: Int, to: Int {
       if to <= at and is_skip(threads, row, from, to) { to - from <= longest }
     }

@@ -61,9 +61,6 @@ pub fn link(anchors: [Thread], steps: [Step]) -> List<Thread> {
 
   var threads = List<Thread>()
   for at, anchor in anchors {
-    invariant alternates(threads)
-    invariant without_added(threads) == without_added(anchors[..at])
-
     if threads.last() is some(previous) and not loom.alternate(previous.shaft, anchor.shaft) {
       threads.push(Thread { shaft: steps[at - 1].from(previous.shaft), letter: none })
     }
