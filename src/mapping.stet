@@ -34,6 +34,9 @@ pub fn Mapping.shaft(self, place: Place) -> Shaft {
 }
 
 pub fn Mapping.shafts(self, phrase: Phrase) -> List<Shaft> {
+  claim result.size == phrase.letters.size
+  claim every at, letter in phrase.letters { result[at] == @shaft(letter.place) }
+
   phrase.letters.map(letter => @shaft(letter.place))
 }
 
