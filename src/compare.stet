@@ -38,6 +38,7 @@ spec fn is_as_asked(draft: Draft, letter_shafts: [Shaft], limits: Limits) -> Boo
 fn judge(letter_shafts: [Shaft], limits: Limits) -> Verdict {
   require letter_shafts.size > 0
   claim if result is :sound(draft, _) { is_as_asked(draft, letter_shafts, limits) }
+  claim if result is :sound(draft, score) { score == clarity.of(draft.rows) }
   claim if result is :long_skip(threads) { threads > limits.max_skip }
   claim if result is :too_wide(least_width) { least_width > limits.width }
 
@@ -58,8 +59,8 @@ fn judge(letter_shafts: [Shaft], limits: Limits) -> Verdict {
 pub fn try_all(phrase: Phrase, limits: Limits) -> List<Trial> {
   claim result.map(trial => trial.mapping) == mapping.all
   claim every trial in result {
-    if trial.verdict is :sound(draft, _) {
-      is_as_asked(draft, trial.mapping.shafts(phrase), limits)
+    if trial.verdict is :sound(draft, score) {
+      is_as_asked(draft, trial.mapping.shafts(phrase), limits) and score == clarity.of(draft.rows)
     }
   }
 
