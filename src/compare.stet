@@ -6,7 +6,7 @@ import ./loom { Shaft }
 import ./mapping { Mapping }
 import ./motif { Thread, spells }
 import ./phrase { Phrase }
-import ./warp { Layout }
+import ./warp { Layout, is_centered, is_mirrored, repeats_every }
 
 // What the weaver asks of the cloth, in threads.
 pub data Limits { width: Int, max_skip: Int }
@@ -21,17 +21,16 @@ pub data Trial { mapping: Mapping, verdict: Verdict }
 // The chosen mapping, and the draft that it gives.
 pub data Design { mapping: Mapping, draft: Draft, clarity: Clarity }
 
-spec fn is_mirrored(threads: [Thread]) -> Bool {
-  every at, thread in threads { thread == threads[threads.size - 1 - at] }
-}
-
 // The draft keeps to the limits, and its first whole repeat is the letters and then their mirror
-// image.
+// image. The rest of the warp repeats them, and its edges match.
 spec fn is_as_asked(draft: Draft, letter_shafts: [Shaft], limits: Limits) -> Bool {
   start = draft.layout.lead()
+  size = draft.layout.motif_size
   draft.threads.size == limits.width
-    and spells(draft.threads[start..start + draft.layout.motif_size], letter_shafts)
-    and is_mirrored(draft.threads[start..start + 2 * draft.layout.motif_size - 1])
+    and spells(draft.threads[start..start + size], letter_shafts)
+    and is_mirrored(draft.threads[start..start + 2 * size - 1])
+    and repeats_every(draft.threads, 2 * size - 2)
+    and is_centered(draft.threads)
     and every row in draft.rows { skips_at_most(draft.threads, row, limits.max_skip) }
 }
 

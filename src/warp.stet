@@ -28,6 +28,20 @@ fn Layout.source(self, at: Int) -> Int {
   min(column, @period() - column)
 }
 
+pub spec fn is_mirrored(threads: [Thread]) -> Bool {
+  every at, thread in threads { thread == threads[threads.size - 1 - at] }
+}
+
+pub spec fn repeats_every(threads: [Thread], period: Int) -> Bool {
+  period > 0 and every at in period..threads.size { threads[at] == threads[at - period] }
+}
+
+// An odd width reads the same from either edge, and so does an even one without its last thread.
+pub spec fn is_centered(threads: [Thread]) -> Bool {
+  size = if threads.size % 2 == 1 { threads.size } else { threads.size - 1 }
+  every at in 0..size { threads[at] == threads[size - 1 - at] }
+}
+
 pub fn Layout.fill(self, motif: [Thread]) -> List<Thread> {
   require motif.size == @motif_size
   claim result.size == @width
@@ -38,7 +52,8 @@ pub fn Layout.fill(self, motif: [Thread]) -> List<Thread> {
     result[@lead() + at] == thread and result[@lead() + @period() - at] == thread
   }
 
-  claim every at in @period()..@width { result[at] == result[at - @period()] }
+  claim repeats_every(result, @period())
+  claim is_centered(result)
 
   List.filled_by(@width, at => motif[@source(at)])
 }
