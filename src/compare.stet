@@ -34,12 +34,22 @@ spec fn is_as_asked(draft: Draft, letter_shafts: [Shaft], limits: Limits) -> Boo
     and every row in draft.rows { skips_at_most(draft.threads, row, limits.max_skip) }
 }
 
+// The width is refused exactly when it's less than the letters and their mirror image need.
+spec fn is_justified(verdict: Verdict, letter_shafts: [Shaft], limits: Limits) -> Bool {
+  size = motif.needed_size(letter_shafts)
+  needed_width = 2 * size - 1
+  match verdict {
+    :sound(draft, _) =>
+      is_as_asked(draft, letter_shafts, limits) and draft.layout.motif_size == size
+    :too_wide(least_width) => least_width == needed_width and needed_width > limits.width
+    :long_skip(skip) => needed_width <= limits.width and skip > limits.max_skip
+  }
+}
+
 fn judge(letter_shafts: [Shaft], limits: Limits) -> Verdict {
   require letter_shafts.size > 0
-  claim if result is :sound(draft, _) { is_as_asked(draft, letter_shafts, limits) }
+  claim is_justified(result, letter_shafts, limits)
   claim if result is :sound(draft, score) { score == clarity.of(draft.rows) }
-  claim if result is :long_skip(threads) { threads > limits.max_skip }
-  claim if result is :too_wide(least_width) { least_width > limits.width }
 
   anchors = motif.anchors(letter_shafts)
   motif_size = motif.linked_size(anchors)
@@ -58,9 +68,11 @@ fn judge(letter_shafts: [Shaft], limits: Limits) -> Verdict {
 pub fn try_all(phrase: Phrase, limits: Limits) -> List<Trial> {
   claim result.map(trial => trial.mapping) == mapping.all
   claim every trial in result {
-    if trial.verdict is :sound(draft, score) {
-      is_as_asked(draft, trial.mapping.shafts(phrase), limits) and score == clarity.of(draft.rows)
-    }
+    is_justified(trial.verdict, trial.mapping.shafts(phrase), limits)
+  }
+
+  claim every trial in result {
+    if trial.verdict is :sound(draft, score) { score == clarity.of(draft.rows) }
   }
 
   mapping.all.map(each => Trial { mapping: each, verdict: judge(each.shafts(phrase), limits) })

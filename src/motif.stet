@@ -23,12 +23,34 @@ pub spec fn spells(threads: [Thread], letter_shafts: [Shaft]) -> Bool {
     and every at, thread in letters { thread.letter == at and thread.shaft == letter_shafts[at] }
 }
 
+// How many pairs of neighbors are both odd or both even.
+spec fn clashes(shafts: [Shaft]) -> Int {
+  if shafts.size < 2 { return 0 }
+  last = shafts.size - 1
+  clashes(shafts[..last]) + if shafts[last - 1] % 2 == shafts[last] % 2 { 1 } else { 0 }
+}
+
+// The threads that a motif needs: its letters, one for each clash between them, and two to turn on
+// unless some letters are across the ring from each other.
+pub spec fn needed_size(letter_shafts: [Shaft]) -> Int {
+  crosses_ring = any low in letter_shafts {
+    any high in letter_shafts { high == low + 2 }
+  }
+
+  letter_shafts.size + clashes(letter_shafts) + if crosses_ring { 0 } else { 2 }
+}
+
+spec fn size_with_links(anchors: [Thread]) -> Int {
+  anchors.size + clashes(anchors.map(anchor => anchor.shaft))
+}
+
 // Returns a thread for each letter. Letters that keep to two neighboring shafts might never tie the
 // pattern yarn down, so they get one more thread, across the ring, for the mirror to turn on.
 pub fn anchors(letter_shafts: [Shaft]) -> List<Thread> {
   require letter_shafts.size > 0
   claim spells(result, letter_shafts)
   claim result.size >= 2
+  claim size_with_links(result) == needed_size(letter_shafts)
 
   var threads =
     List.filled_by(letter_shafts.size, at => Thread { shaft: letter_shafts[at], letter: at })
@@ -57,10 +79,13 @@ pub fn link(anchors: [Thread], steps: [Step]) -> List<Thread> {
   require steps.size == anchors.size - 1
   claim alternates(result)
   claim without_added(result) == without_added(anchors)
-  claim result.size >= anchors.size
+  claim result.size == size_with_links(anchors)
 
   var threads = List<Thread>()
   for at, anchor in anchors {
+    invariant threads.size == size_with_links(anchors[..at])
+    invariant if at > 0 { threads.last() == anchors[at - 1] }
+
     if threads.last() is some(previous) and not loom.alternate(previous.shaft, anchor.shaft) {
       threads.push(Thread { shaft: steps[at - 1].from(previous.shaft), letter: none })
     }
