@@ -2,7 +2,7 @@
 import ./clarity { Clarity }
 import ./draft { Draft, skips_at_most }
 import ./links
-import ./loom { Shaft }
+import ./loom { Shaft, Step }
 import ./mapping { Mapping }
 import ./motif { Thread, spells }
 import ./phrase { Phrase }
@@ -34,6 +34,13 @@ spec fn is_as_asked(draft: Draft, letter_shafts: [Shaft], limits: Limits) -> Boo
     and every row in draft.rows { skips_at_most(draft.threads, row, limits.max_skip) }
 }
 
+// The draft is one that these anchors could give, by some choice of shafts for their links.
+spec fn is_candidate(draft: Draft, anchors: [Thread], width: Int) -> Bool {
+  draft.threads.size == width and any steps: List<Step> {
+    draft.layout.spreads(motif.linked(anchors, steps), draft.threads)
+  }
+}
+
 // The width is refused exactly when it's less than the letters and their mirror image need.
 spec fn is_justified(verdict: Verdict, letter_shafts: [Shaft], limits: Limits) -> Bool {
   size = motif.needed_size(letter_shafts)
@@ -42,7 +49,12 @@ spec fn is_justified(verdict: Verdict, letter_shafts: [Shaft], limits: Limits) -
     :sound(draft, _) =>
       is_as_asked(draft, letter_shafts, limits) and draft.layout.motif_size == size
     :too_wide(least_width) => least_width == needed_width and needed_width > limits.width
-    :long_skip(skip) => needed_width <= limits.width and skip > limits.max_skip
+    :long_skip(skip) => needed_width <= limits.width
+      and skip > limits.max_skip
+      and any draft: Draft {
+        is_candidate(draft, motif.anchors(letter_shafts), limits.width)
+          and draft.has_longest_skip(skip)
+      }
   }
 }
 

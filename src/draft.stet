@@ -47,9 +47,19 @@ pub spec fn skips_at_most(threads: [Thread], row: Block, limit: Int) -> Bool {
   }
 }
 
+spec fn has_skip(threads: [Thread], row: Block, size: Int) -> Bool {
+  any from in 0..=threads.size { is_skip(threads, row, from, from + size) }
+}
+
+// Some row that's woven skips this many threads, and none skips more.
+pub spec fn Draft.has_longest_skip(self, size: Int) -> Bool {
+  (any row in @rows { has_skip(@threads, row, size) })
+    and every row in @rows { skips_at_most(@threads, row, size) }
+}
+
 // The most threads that the pattern yarn passes without being tied down, on the face or the back.
 pub fn Draft.longest_skip(self) -> Size {
-  claim every row in @rows { skips_at_most(@threads, row, result) }
+  claim @has_longest_skip(result)
 
   var longest: Size = 0
   for row in Block.all {
@@ -60,7 +70,7 @@ pub fn Draft.longest_skip(self) -> Size {
 }
 
 fn longest_skip_in(row: Block, threads: [Thread]) -> Size {
-  claim skips_at_most(threads, row, result)
+  claim has_skip(threads, row, result) and skips_at_most(threads, row, result)
 
   var longest: Size = 0, start = 0
   for at, thread in threads {
@@ -72,6 +82,9 @@ fn longest_skip_in(row: Block, threads: [Thread]) -> Size {
     invariant every from: Int, to: Int {
       if to <= at and is_skip(threads, row, from, to) { to - from <= longest }
     }
+
+    // The skip in progress is really there, and so is one of `longest` threads.
+    invariant is_skip(threads, row, start, at) and has_skip(threads, row, longest)
 
     if at > 0 and row.lifts(thread.shaft) != row.lifts(threads[at - 1].shaft) { start = at }
     longest = max(longest, at + 1 - start)

@@ -44,6 +44,17 @@ spec fn size_with_links(anchors: [Thread]) -> Int {
   anchors.size + clashes(anchors.map(anchor => anchor.shaft))
 }
 
+// The motif whose links take these steps. Steps that are left over are ignored.
+pub spec fn linked(anchors: [Thread], steps: [Step]) -> [Thread] {
+  if anchors.size < 2 { return anchors }
+  gap = anchors.size - 2
+  (from, to) = (anchors[gap], anchors[gap + 1])
+  before = linked(anchors[..gap + 1], steps)
+  if from.shaft % 2 != to.shaft % 2 { return before + [to] }
+  step = steps.get(gap) else Step.up
+  before + [Thread { shaft: step.from(from.shaft), letter: none }] + [to]
+}
+
 // Returns a thread for each letter. Letters that keep to two neighboring shafts might never tie the
 // pattern yarn down, so they get one more thread, across the ring, for the mirror to turn on.
 pub fn anchors(letter_shafts: [Shaft]) -> List<Thread> {
@@ -77,12 +88,14 @@ pub fn linked_size(anchors: [Thread]) -> Size {
 // it, so `steps` has a choice for each gap between anchors. Gaps that need no link ignore theirs.
 pub fn link(anchors: [Thread], steps: [Step]) -> List<Thread> {
   require steps.size == anchors.size - 1
+  claim result == linked(anchors, steps)
   claim alternates(result)
   claim without_added(result) == without_added(anchors)
   claim result.size == size_with_links(anchors)
 
   var threads = List<Thread>()
   for at, anchor in anchors {
+    invariant threads == linked(anchors[..at], steps)
     invariant threads.size == size_with_links(anchors[..at])
     invariant if at > 0 { threads.last() == anchors[at - 1] }
 

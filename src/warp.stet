@@ -42,9 +42,16 @@ pub spec fn is_centered(threads: [Thread]) -> Bool {
   every at in 0..size { threads[at] == threads[size - 1 - at] }
 }
 
+// The threads are this motif, mirrored and repeated across the width.
+pub spec fn Layout.spreads(self, motif: [Thread], threads: [Thread]) -> Bool {
+  motif.size == @motif_size
+    and threads.size == @width
+    and every at, thread in threads { thread == motif[@source(at)] }
+}
+
 pub fn Layout.fill(self, motif: [Thread]) -> List<Thread> {
   require motif.size == @motif_size
-  claim result.size == @width
+  claim @spreads(motif, result)
   claim if alternates(motif) { alternates(result) }
 
   // The whole motif is there, and then its mirror image, and the rest repeats them.
