@@ -1,6 +1,6 @@
 // Tries every mapping on a phrase, and chooses among them.
 import ./clarity { Clarity }
-import ./draft { Draft, skips_at_most }
+import ./draft { Draft }
 import ./links
 import ./loom { Shaft, Step }
 import ./mapping { Mapping }
@@ -31,7 +31,7 @@ spec fn is_as_asked(draft: Draft, letter_shafts: [Shaft], limits: Limits) -> Boo
     and is_mirrored(draft.threads[start..start + 2 * size - 1])
     and repeats_every(draft.threads, 2 * size - 2)
     and is_centered(draft.threads)
-    and every row in draft.rows { skips_at_most(draft.threads, row, limits.max_skip) }
+    and draft.keeps_to(limits.max_skip)
 }
 
 // The draft is one that these anchors could give, by some choice of shafts for their links.

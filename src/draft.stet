@@ -51,10 +51,13 @@ spec fn has_skip(threads: [Thread], row: Block, size: Int) -> Bool {
   any from in 0..=threads.size { is_skip(threads, row, from, from + size) }
 }
 
+pub spec fn Draft.keeps_to(self, limit: Int) -> Bool {
+  every row in @rows { skips_at_most(@threads, row, limit) }
+}
+
 // Some row that's woven skips this many threads, and none skips more.
 pub spec fn Draft.has_longest_skip(self, size: Int) -> Bool {
-  (any row in @rows { has_skip(@threads, row, size) })
-    and every row in @rows { skips_at_most(@threads, row, size) }
+  (any row in @rows { has_skip(@threads, row, size) }) and @keeps_to(size)
 }
 
 // The most threads that the pattern yarn passes without being tied down, on the face or the back.

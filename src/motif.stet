@@ -23,6 +23,13 @@ pub spec fn spells(threads: [Thread], letter_shafts: [Shaft]) -> Bool {
     and every at, thread in letters { thread.letter == at and thread.shaft == letter_shafts[at] }
 }
 
+// Two of the threads are across the ring from each other, so no one block holds them all.
+pub spec fn crosses_ring(threads: [Thread]) -> Bool {
+  any low in threads {
+    any high in threads { high.shaft == low.shaft + 2 }
+  }
+}
+
 // How many pairs of neighbors are both odd or both even.
 spec fn clashes(shafts: [Shaft]) -> Int {
   if shafts.size < 2 { return 0 }
@@ -33,11 +40,11 @@ spec fn clashes(shafts: [Shaft]) -> Int {
 // The threads that a motif needs: its letters, one for each clash between them, and two to turn on
 // unless some letters are across the ring from each other.
 pub spec fn needed_size(letter_shafts: [Shaft]) -> Int {
-  crosses_ring = any low in letter_shafts {
+  can_turn = any low in letter_shafts {
     any high in letter_shafts { high == low + 2 }
   }
 
-  letter_shafts.size + clashes(letter_shafts) + if crosses_ring { 0 } else { 2 }
+  letter_shafts.size + clashes(letter_shafts) + if can_turn { 0 } else { 2 }
 }
 
 spec fn size_with_links(anchors: [Thread]) -> Int {
@@ -60,7 +67,7 @@ pub spec fn linked(anchors: [Thread], steps: [Step]) -> [Thread] {
 pub fn anchors(letter_shafts: [Shaft]) -> List<Thread> {
   require letter_shafts.size > 0
   claim spells(result, letter_shafts)
-  claim result.size >= 2
+  claim result.size >= 2 and crosses_ring(result)
   claim size_with_links(result) == needed_size(letter_shafts)
 
   var threads =

@@ -20,7 +20,11 @@ pub fn Layout.repeats(self) -> Int { (@width - 1) / @period() }
 pub fn Layout.lead(self) -> Int { (@width - 1) % @period() / 2 }
 
 // The threads beyond the one that closes the first whole repeat. There are at least `lead` of them.
-pub fn Layout.after_first_repeat(self) -> Int { @width - @lead() - @period() - 1 }
+pub fn Layout.after_first_repeat(self) -> Int {
+  claim result >= @lead() >= 0
+
+  @width - @lead() - @period() - 1
+}
 
 // Which of the motif's threads goes at this position in the warp.
 fn Layout.source(self, at: Int) -> Int {

@@ -1,0 +1,166 @@
+// Proves that a motif tells how long the cloth's skips will be, before it's mirrored and repeated.
+// The search for links relies on that. Nothing here runs.
+import ./draft { Draft, is_skip }
+import ./loom { Block }
+import ./motif { Thread, alternates, crosses_ring }
+import ./warp { Layout }
+
+// threads[first..=last] goes back and forth between two shafts, and so is part of one block.
+pub spec fn is_zigzag(threads: [Thread], first: Int, last: Int) -> Bool {
+  0 <= first < last < threads.size
+    and every at in first + 2..=last { threads[at].shaft == threads[at - 2].shaft }
+}
+
+// The skip that a zigzag of the motif makes. At either end, it joins its own mirror image.
+pub spec fn reach(layout: Layout, first: Int, last: Int) -> Int {
+  rows = last - first
+  if last == layout.motif_size - 1 { return 2 * rows + 1 }
+  if first == 0 { return rows + min(rows, layout.after_first_repeat()) + 1 }
+  rows + 1
+}
+
+pub spec fn keeps_to(motif: [Thread], layout: Layout, limit: Int) -> Bool {
+  every first: Int, last: Int {
+    if is_zigzag(motif, first, last) { reach(layout, first, last) <= limit }
+  }
+}
+
+pub proof fn motif_decides(draft: Draft, motif: [Thread], limit: Int) {
+  require draft.layout.spreads(motif, draft.threads), alternates(motif), crosses_ring(motif)
+  claim draft.keeps_to(limit) == keeps_to(motif, draft.layout, limit)
+
+  if draft.keeps_to(limit) {
+    prove every first: Int, last: Int {
+      if is_zigzag(motif, first, last) { reach(draft.layout, first, last) <= limit }
+    } by {
+      start = place_in_warp(draft.layout, first, last)
+      zigzag_is_in_warp(draft.layout, motif, draft.threads, first, last)
+      zigzag_is_skip(draft, start, start + reach(draft.layout, first, last) - 1)
+    }
+  }
+
+  if keeps_to(motif, draft.layout, limit) {
+    has_two_blocks(motif)
+    prove is_zigzag(motif, 0, 1)
+    prove limit >= 1
+    prove every row: Block, from: Int, to: Int {
+      if is_skip(draft.threads, row, from, to) and to - from > 1 { to - from <= limit }
+    } by {
+      skip_is_zigzag(draft.threads, row, from, to)
+      zigzag_is_in_motif(draft.layout, motif, draft.threads, from, to - 1, limit)
+    }
+  }
+}
+
+proof fn zigzag_is_skip(draft: Draft, first: Int, last: Int) {
+  require is_zigzag(draft.threads, first, last)
+  claim is_skip(draft.threads, draft.rows[first], first, last + 1)
+
+  two_shafts(draft.threads, first, last)
+}
+
+proof fn skip_is_zigzag(threads: [Thread], row: Block, from: Int, to: Int) {
+  require alternates(threads), is_skip(threads, row, from, to), to - from > 1
+  claim is_zigzag(threads, from, to - 1)
+}
+
+spec fn place_in_warp(layout: Layout, first: Int, last: Int) -> Int {
+  layout.lead()
+    + if first == 0 and last < layout.motif_size - 1 { layout.period() - last } else { first }
+}
+
+// Which of the motif's threads is in this column of two repeats.
+spec fn folded(layout: Layout, column: Int) -> Int {
+  within = if column < layout.period() { column } else { column - layout.period() }
+  min(within, layout.period() - within)
+}
+
+// Two repeats begin at `start`, though the edges of the warp may cut them short.
+spec fn repeats_from(layout: Layout, motif: [Thread], threads: [Thread], start: Int) -> Bool {
+  motif.size == layout.motif_size and every at, thread in threads {
+    if start <= at < start + 2 * layout.period() { thread == motif[folded(layout, at - start)] }
+  }
+}
+
+proof fn two_repeats(layout: Layout, motif: [Thread], threads: [Thread], count: Int) {
+  require layout.spreads(motif, threads)
+  claim repeats_from(layout, motif, threads, layout.lead() + count * layout.period())
+}
+
+proof fn zigzag_is_in_warp(
+  layout: Layout,
+  motif: [Thread],
+  threads: [Thread],
+  first: Int,
+  last: Int,
+) {
+  require layout.spreads(motif, threads), is_zigzag(motif, first, last)
+
+  spec start = place_in_warp(layout, first, last)
+  claim is_zigzag(threads, start, start + reach(layout, first, last) - 1)
+
+  two_repeats(layout, motif, threads, 0)
+}
+
+proof fn zigzag_is_in_motif(
+  layout: Layout,
+  motif: [Thread],
+  threads: [Thread],
+  first: Int,
+  last: Int,
+  limit: Int,
+) {
+  require layout.spreads(motif, threads), is_zigzag(threads, first, last)
+  require keeps_to(motif, layout, limit), not is_zigzag(motif, 0, motif.size - 1)
+  claim last - first + 1 <= limit
+
+  period = layout.period()
+  turn = motif.size - 1
+  count = (first - layout.lead()).floor_div(period)
+  start = layout.lead() + count * period
+  two_repeats(layout, motif, threads, count)
+  (left, right) = (first - start, last - start)
+  prove 0 <= left < period
+  prove start >= layout.lead() or start + period <= layout.lead()
+
+  // Cut it at the mirrors. Each piece is a zigzag of the motif, and none is the whole motif, so
+  // there are at most two. The longer one reaches at least as far as both together.
+  if left < turn { copied(threads, motif, start, left, min(right, turn)) }
+  if right > turn {
+    reflected(threads, motif, start + period, period - min(right, period), period - max(left, turn))
+  }
+
+  if right > period {
+    copied(threads, motif, start + period, 0, min(right - period, turn))
+  }
+}
+
+proof fn copied(threads: [Thread], motif: [Thread], origin: Int, first: Int, last: Int) {
+  require 0 <= first < last < motif.size, is_zigzag(threads, origin + first, origin + last)
+  require every at in first..=last { motif[at] == threads[origin + at] }
+  claim is_zigzag(motif, first, last)
+}
+
+proof fn reflected(threads: [Thread], motif: [Thread], origin: Int, first: Int, last: Int) {
+  require 0 <= first < last < motif.size, is_zigzag(threads, origin - last, origin - first)
+  require every at in first..=last { motif[at] == threads[origin - at] }
+  claim is_zigzag(motif, first, last)
+}
+
+proof fn has_two_blocks(motif: [Thread]) {
+  require alternates(motif), crosses_ring(motif)
+  claim not is_zigzag(motif, 0, motif.size - 1)
+
+  if is_zigzag(motif, 0, motif.size - 1) { two_shafts(motif, 0, motif.size - 1) }
+}
+
+proof fn two_shafts(threads: [Thread], first: Int, last: Int) {
+  require is_zigzag(threads, first, last)
+  claim every at in first..=last {
+    threads[at].shaft == threads[first].shaft or threads[at].shaft == threads[first + 1].shaft
+  }
+
+  decreases last
+
+  if last > first + 1 { two_shafts(threads, first, last - 1) }
+}
