@@ -4,8 +4,11 @@
 // This only proposes. The draft that comes of it is measured before it's accepted.
 import ./clarity
 import ./loom { Block, Step }
-import ./motif { Thread }
+import ./motif { Thread, alternates }
+import ./skips { is_zigzag }
 import ./warp { Layout }
+
+part proofs/routes
 
 // How good some runs of rows are.
 data Merit {
@@ -60,6 +63,8 @@ fn Route.add_row(edit self, block: Block, layout: Layout) {
 }
 
 fn Route.across_gap(self, from: Thread, to: Thread, step: Step, layout: Layout) -> Route {
+  claim result.tally() == @tally().across_gap(from, to, step, layout)
+
   var route = self, shaft = from.shaft
   if not loom.alternate(shaft, to.shaft) {
     shaft = step.from(shaft)
