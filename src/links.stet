@@ -8,7 +8,7 @@ import ./motif { Thread, alternates }
 import ./skips { is_zigzag }
 import ./warp { Layout }
 
-part proofs/routes
+part proofs/routes, proofs/search
 
 // How good some runs of rows are.
 data Merit {
@@ -48,6 +48,8 @@ fn Route.ended(self, layout: Layout, is_last: Bool) -> Merit {
 
 // Like clarity, this rewards variety, but it only knows which blocks are used and not how evenly.
 fn Route.final_merit(self, layout: Layout) -> Merit {
+  claim result.skip == @tally().final_skip()
+
   merit = @ended(layout, is_last: true)
   Merit { ..merit, boldness: merit.boldness * @used.count(is_used => is_used).pow(2) }
 }
@@ -78,12 +80,24 @@ fn Route.across_gap(self, from: Thread, to: Thread, step: Step, layout: Layout) 
 // A route, and how it follows on from the routes to the anchor before.
 data Arrival { route: Route, previous: Size, step: Step }
 
+// If any steps keep to a limit of `max_skip` or more, then these do.
+spec fn skips_least(steps: [Step], anchors: [Thread], layout: Layout, max_skip: Int) -> Bool {
+  every other: List<Step>, limit: Int {
+    if limit >= max_skip and skips.keeps_to(motif.linked(anchors, other), layout, limit) {
+      skips.keeps_to(motif.linked(anchors, steps), layout, limit)
+    }
+  }
+}
+
 // Returns the steps for `motif.link` that make the boldest and most varied blocks within the limit.
 // If none keep to it, they're those that come closest.
 pub fn choose(anchors: [Thread], layout: Layout, max_skip: Int) -> List<Step> {
   require anchors.size >= 2
+  proved require layout.motif_size == motif.size_with_links(anchors)
   claim result.size == anchors.size - 1
+  claim skips_least(result, anchors, layout, max_skip)
 
+  spec search = Search { anchors, layout, max_skip }
   start = Route {
     merit: Merit { skip: max_skip, boldness: 0 },
     run: Run { block: none, rows: 0, is_first: true },
@@ -92,6 +106,10 @@ pub fn choose(anchors: [Thread], layout: Layout, max_skip: Int) -> List<Step> {
 
   var routes: List<Route> = [start], gaps = List<List<Arrival>>()
   for at in 1..anchors.size {
+    invariant gaps.size == at - 1 and routes == routes_after(start, gaps, gaps.size)
+    invariant search.is_recorded_in(start, gaps)
+    invariant search.is_covered_by(routes, gaps.size)
+
     arrivals = cross_gap(routes, anchors[at - 1], anchors[at], layout)
     routes = arrivals.map(arrival => arrival.route)
     gaps.push(arrivals)
@@ -99,21 +117,41 @@ pub fn choose(anchors: [Thread], layout: Layout, max_skip: Int) -> List<Step> {
 
   var best = routes.find_max_by(route => route.final_merit(layout).rank())
     else panic("every route can be continued")
+  spec winner = routes[best].tally()
+  prove every route in routes { winner.final_skip() <= route.tally().final_skip() }
+  prove every other: List<Step> { winner.final_skip() <= search.final_skip(other) }
   var steps = List.filled(gaps.size, Step.up)
   for at, arrivals in reverse gaps {
+    invariant steps.size == gaps.size
+    invariant routes_after(start, gaps, at).get(best) is some(route)
+      and search.leads_to(winner, route.tally(), steps, at)
+
     steps[at] = arrivals[best].step
     best = arrivals[best].previous
   }
 
+  prove search.after(steps, gaps.size) == winner
+  proof least_tally_skips_least(search, steps)
   steps
 }
 
 // Routes that have used the same blocks and end in the same run have the same future, so only the
 // best of those is kept.
 fn cross_gap(routes: [Route], from: Thread, to: Thread, layout: Layout) -> List<Arrival> {
+  spec gap = Gap { from, to, layout }
+  claim every arrival in result { gap.explains(arrival, routes) }
+  claim gap.continues_all(routes, result)
+
   var best = Map<(Run, BlockSet), Arrival>()
   for previous, before in routes {
-    for step in Step.all {
+    invariant gap.explains_all(best, routes)
+    invariant gap.continues_all(routes[..previous], best.values())
+
+    for tried, step in Step.all {
+      invariant gap.explains_all(best, routes)
+      invariant gap.continues_all(routes[..previous], best.values())
+      invariant every done in Step.all[..tried] { gap.continues(before, done, best.values()) }
+
       route = before.across_gap(from, to, step, layout)
       state = (route.run, route.used)
       if best.get(state) is some(rival) and rival.route.merit.rank() >= route.merit.rank() {

@@ -47,12 +47,16 @@ pub spec fn needed_size(letter_shafts: [Shaft]) -> Int {
   letter_shafts.size + clashes(letter_shafts) + if can_turn { 0 } else { 2 }
 }
 
-spec fn size_with_links(anchors: [Thread]) -> Int {
+pub spec fn size_with_links(anchors: [Thread]) -> Int {
   anchors.size + clashes(anchors.map(anchor => anchor.shaft))
 }
 
 // The motif whose links take these steps. Steps that are left over are ignored.
 pub spec fn linked(anchors: [Thread], steps: [Step]) -> [Thread] {
+  claim alternates(result) and result.last() == anchors.last()
+  claim result.size == size_with_links(anchors)
+  claim every anchor in anchors { result.has(anchor) }
+
   if anchors.size < 2 { return anchors }
   gap = anchors.size - 2
   (from, to) = (anchors[gap], anchors[gap + 1])

@@ -66,7 +66,7 @@ proof fn tally_so_far(threads: [Thread], layout: Layout, max_skip: Int, limit: I
     .with_row(loom.block_of(threads[end - 1].shaft, threads[end].shaft), layout)
 }
 
-pub proof fn tally_is_right(threads: [Thread], layout: Layout, max_skip: Int, limit: Int) {
+proof fn tally_is_right(threads: [Thread], layout: Layout, max_skip: Int, limit: Int) {
   require alternates(threads), threads.size == layout.motif_size, max_skip <= limit
   claim (tally_of(threads, layout, max_skip).final_skip() <= limit)
     == skips.keeps_to(threads, layout, limit)
