@@ -6,6 +6,7 @@ import ./loom { Shaft, Step }
 import ./mapping { Mapping }
 import ./motif { Thread, spells }
 import ./phrase { Phrase }
+import ./skips
 import ./warp { Layout, is_centered, is_mirrored, repeats_every }
 
 // What the weaver asks of the cloth, in threads.
@@ -41,7 +42,18 @@ spec fn is_candidate(draft: Draft, anchors: [Thread], width: Int) -> Bool {
   }
 }
 
-// The width is refused exactly when it's less than the letters and their mirror image need.
+// Some choice of links has a longest skip of this many threads, and no choice does better.
+spec fn is_least_skip(skip: Int, anchors: [Thread], width: Int) -> Bool {
+  (any draft: Draft {
+    is_candidate(draft, anchors, width) and draft.has_longest_skip(skip)
+  })
+    and every draft: Draft {
+      if is_candidate(draft, anchors, width) { not draft.keeps_to(skip - 1) }
+    }
+}
+
+// A mapping is rejected only if it can't keep to a limit, and the number that comes with the
+// rejection is the least that the limit would have to be.
 spec fn is_justified(verdict: Verdict, letter_shafts: [Shaft], limits: Limits) -> Bool {
   size = motif.needed_size(letter_shafts)
   needed_width = 2 * size - 1
@@ -51,10 +63,7 @@ spec fn is_justified(verdict: Verdict, letter_shafts: [Shaft], limits: Limits) -
     :too_wide(least_width) => least_width == needed_width and needed_width > limits.width
     :long_skip(skip) => needed_width <= limits.width
       and skip > limits.max_skip
-      and any draft: Draft {
-        is_candidate(draft, motif.anchors(letter_shafts), limits.width)
-          and draft.has_longest_skip(skip)
-      }
+      and is_least_skip(skip, motif.anchors(letter_shafts), limits.width)
   }
 }
 
@@ -69,12 +78,42 @@ fn judge(letter_shafts: [Shaft], limits: Limits) -> Verdict {
   if least_width > limits.width { return :too_wide(least_width) }
 
   layout = Layout { width: limits.width, motif_size }
-  threads = motif.link(anchors, links.choose(anchors, layout, limits.max_skip))
-  draft = Draft(layout, threads)
+  steps = links.choose(anchors, layout, limits.max_skip)
+  draft = Draft(layout, motif.link(anchors, steps))
   skip = draft.longest_skip()
-  if skip > limits.max_skip { return :long_skip(skip) }
+  if skip > limits.max_skip {
+    proof no_candidate_keeps_to(skip - 1, draft, anchors, steps, limits.max_skip)
+    return :long_skip(skip)
+  }
 
   :sound(draft, clarity.of(draft.rows))
+}
+
+// If the draft from the chosen steps breaks a limit, so does every other.
+proof fn no_candidate_keeps_to(
+  limit: Int,
+  draft: Draft,
+  anchors: [Thread],
+  steps: [Step],
+  max_skip: Int,
+) {
+  require motif.crosses_ring(anchors), limit >= max_skip
+  require links.skips_least(steps, anchors, draft.layout, max_skip)
+  require draft.layout.spreads(motif.linked(anchors, steps), draft.threads),
+    not draft.keeps_to(limit)
+  claim every rival: Draft {
+    if is_candidate(rival, anchors, draft.threads.size) { not rival.keeps_to(limit) }
+  }
+
+  skips.motif_decides(draft, motif.linked(anchors, steps), limit)
+  prove every rival: Draft, other: List<Step> {
+    if rival.threads.size == draft.threads.size
+        and rival.layout.spreads(motif.linked(anchors, other), rival.threads) {
+      not rival.keeps_to(limit)
+    }
+  } by {
+    skips.motif_decides(rival, motif.linked(anchors, other), limit)
+  }
 }
 
 pub fn try_all(phrase: Phrase, limits: Limits) -> List<Trial> {

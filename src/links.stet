@@ -81,7 +81,7 @@ fn Route.across_gap(self, from: Thread, to: Thread, step: Step, layout: Layout) 
 data Arrival { route: Route, previous: Size, step: Step }
 
 // If any steps keep to a limit of `max_skip` or more, then these do.
-spec fn skips_least(steps: [Step], anchors: [Thread], layout: Layout, max_skip: Int) -> Bool {
+pub spec fn skips_least(steps: [Step], anchors: [Thread], layout: Layout, max_skip: Int) -> Bool {
   every other: List<Step>, limit: Int {
     if limit >= max_skip and skips.keeps_to(motif.linked(anchors, other), layout, limit) {
       skips.keeps_to(motif.linked(anchors, steps), layout, limit)

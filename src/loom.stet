@@ -18,6 +18,11 @@ pub fn Step.from(self, shaft: Shaft) -> Shaft {
   }
 }
 
+// The two steps lead to every shaft that a neighboring thread could be on, and to no other.
+claim every shaft: Shaft, next: Shaft {
+  alternate(shaft, next) == (next == Step.up.from(shaft) or next == Step.down.from(shaft))
+}
+
 // The shaft that's two steps away.
 pub fn opposite(shaft: Shaft) -> Shaft { (shaft + 1) % 4 + 1 }
 
