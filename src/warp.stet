@@ -66,5 +66,31 @@ pub fn Layout.fill(self, motif: [Thread]) -> List<Thread> {
   claim repeats_every(result, @period())
   claim is_centered(result)
 
+  prove every at in 0..=@last_mirrored() { @source(at) == @source(@last_mirrored() - at) } by {
+    edges_match(self, at)
+  }
+
   List.filled_by(@width, at => motif[@source(at)])
+}
+
+spec fn Layout.last_mirrored(self) -> Int {
+  if @width % 2 == 1 { @width - 1 } else { @width - 2 }
+}
+
+// Counting in from either edge, the first whole repeat is the same distance away.
+proof fn edges_match(layout: Layout, at: Int) {
+  require 0 <= at <= layout.last_mirrored()
+  claim layout.source(at) == layout.source(layout.last_mirrored() - at)
+
+  prove layout.last_mirrored() == 2 * layout.lead() + layout.repeats() * layout.period()
+
+  counted_backward(at - layout.lead(), layout.repeats(), layout.period())
+}
+
+proof fn counted_backward(offset: Int, repeats: Int, period: Int) {
+  require period > 0
+
+  spec column = offset.floor_mod(period)
+  claim (repeats * period - offset).floor_mod(period)
+    == if column == 0 { 0 } else { period - column }
 }
