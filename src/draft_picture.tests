@@ -2,12 +2,18 @@ import ./report
 import ./weaver
 
 // Returns the picture, and the report that's printed with it.
-fn drawn(typed: Str) -> (Text, Text) {
+fn drawn(typed: Str, width: Int = 200) -> (Text, Text) {
   words = phrase.parse(typed) else panic("it has letters")
-  trials = compare.try_all(words, compare.Limits { width: 200, max_skip: 9 })
+  trials = compare.try_all(words, compare.Limits { width, max_skip: 9 })
   design = compare.clearest(trials) else panic("it fits")
-  (draw(words, design), report.instructions(words, design))
+  (
+    draw(words, design),
+    report.comparison(trials, design.mapping) + report.instructions(words, design),
+  )
 }
+
+// The last is wider than the narrowest page.
+const phrases: List<Text> = ["A", "Ada Lovelace", "Zoë Юля 1848", "A Name in the Coverlet"]
 
 // The column and row of each mark of these classes, counting cells from the page's corner.
 fn marks(picture: Str, classes: [Str]) -> List<(Int, Int)> {
@@ -54,6 +60,121 @@ test "the drawdown is what the threading, the tie-up and the printed rows weave"
     treadle => threads.map(((_, row)) => if lifts.has((treadle, row)) { "|" } else { "-" }).join("")
   )
   expect weaver.look_at(picture, "grid", cell) == woven
+}
+
+// Each number, with the column and row of its cell.
+fn numbers(picture: Str) -> List<(Text, Int, Int)> {
+  words = words_in(picture, ["number"])
+  cells = marks(picture, ["number"])
+  List.filled_by(words.size, at => (words[at], cells[at].0, cells[at].1))
+}
+
+test "each thread is level with the number of its shaft" {
+  (picture, printed) = drawn(each(phrases))
+  threads = marks(picture, ["letter-thread", "added-thread"])
+  shafts = numbers(picture).filter(((_, column, _)) => column < threads[0].0)
+  expect shafts.map(((number, _, _)) => number).sorted() == ["1", "2", "3", "4"]
+
+  by_row = Map.of(shafts, ((number, _, row)) => (row, number))
+  expect threads.map(((_, row)) => by_row[row]) == weaver.cells(printed, "Shaft")
+}
+
+test "the first and every fifth column and row has its own number" {
+  (picture, _) = drawn(each(phrases))
+  labels = marks(picture, ["letter", "mirrored", "added"])
+  rows = marks(picture, ["row"])
+  last_treadle = marks(picture, ["treadle"])[3].0
+  var expected = List<(Text, Int, Int)>()
+  for count in 1..=labels.size {
+    if count > 1 and count % 5 != 0 { continue }
+    expected.push(("{count}", labels[count - 1].0, labels[count - 1].1 - 1))
+    expected.push(("{count}", last_treadle + 2, rows[count - 1].1))
+  }
+
+  expect numbers(picture).filter(((_, column, _)) => column >= labels[0].0).sorted()
+    == expected.sorted()
+}
+
+test "the two shaded columns are the ends of the phrase, and the threading turns on each" {
+  (picture, printed) = drawn(each(phrases))
+  threads = marks(picture, ["letter-thread", "added-thread"])
+  labels = words_in(picture, ["letter", "mirrored", "added"])
+  grid = elements(picture, ["grid"])[0]
+  shaded = elements(picture, ["turn"])
+  turns = marks(picture, ["turn"]).map(((column, _)) => column - threads[0].0)
+  expect turns == [0, weaver.phrase_end(printed) - 1]
+
+  for at, turn in turns {
+    expect weaver.attribute(shaded[at], "width") == cell
+    for name in ["y", "height"] {
+      expect weaver.attribute(shaded[at], name) == weaver.attribute(grid, name)
+    }
+
+    for left in 0..threads.size {
+      right = (2 * turn - left).floor_mod(threads.size)
+      expect threads[left].1 == threads[right].1 and labels[left] == labels[right]
+    }
+  }
+
+  // The shading is opaque, so it would hide a thread that was drawn before it.
+  expect elements(picture, ["turn", "letter-thread", "added-thread"])[..2] == shaded
+}
+
+test "the bold letters spell the phrase once" {
+  expect words_in(drawn("Zoë & Юля, 1848").0, ["letter"]).join("") == "ZOËЮЛЯ1848"
+}
+
+test "the notes are the printed directions, the chosen mapping and its key" {
+  (picture, printed) = drawn(each(phrases))
+  lines = printed.lines().map(line => "{line}")
+  directions = lines.filter(
+    line => ["The ", "Thread ", "Weave ", "Follow "].any(opening => line.starts_with(opening))
+  )
+  chosen = lines.first_where(line => line.ends_with("<- chosen")) else panic("one was chosen")
+  legend: List<Text> = [
+    "The tie-up, at the top right, marks the shafts to lift. The mirrors are shaded.",
+    "",
+    "Mapping: {chosen.cut_text("  ").0}",
+  ]
+  key = List.filled_by(4, at => "Shaft {at + 1}: {weaver.key(printed, at + 1)}")
+  expect words_in(picture, ["note"]) == directions + legend + key
+}
+
+test "a weaver who has only this sheet gets the printed cloth" {
+  width = each(99, 100, 241)
+  (picture, printed) = drawn(each(phrases), width)
+  directions = words_in(picture, ["note"]).join("\n")
+  threads = weaver.follow(
+    directions,
+    "Thread columns ",
+    marks(picture, ["letter-thread", "added-thread"]).sorted(),
+  )
+  rows =
+    weaver.follow(directions, "Weave rows ", marks(picture, ["row"]).sorted_by(((_, row)) => row))
+  lifts = marks(picture, ["lift"])
+  woven = rows.map(
+    ((treadle, _)) => threads
+      .map(((_, row)) => if lifts.has((treadle, row)) { "|" } else { "-" })
+      .join("")
+  )
+  expect threads.size == width
+  expect woven == weaver.weave(printed)
+}
+
+test "every mark is on the page, and each note is below all that comes before it" {
+  (picture, _) = drawn(each(phrases))
+  paper = elements(picture, ["paper"])[0]
+  (width, height) = (weaver.attribute(paper, "width"), weaver.attribute(paper, "height"))
+  expect picture.contains("viewBox=\"0 0 {width} {height}\"")
+
+  var lowest = 0
+  for line in picture.lines() {
+    if not line.contains(" y='") { continue }
+    (x, y) = (weaver.attribute(line, "x"), weaver.attribute(line, "y"))
+    expect 0 <= x <= width - cell and 0 <= y <= height - cell
+    if line.contains("class='note'") { expect y >= lowest + cell }
+    lowest = max(lowest, y)
+  }
 }
 
 test "a phrase can't add markup" {

@@ -20,8 +20,8 @@ pub fn cells(report: Str, heading: Str) -> List<Text> {
 }
 
 // Follows directions such as "5-6, then 1-6 (2 times), then 1".
-fn follow(report: Str, opening: Str, repeat: [Text]) -> List<Text> {
-  var items = List<Text>()
+pub fn follow<T: Copy>(report: Str, opening: Str, repeat: [T]) -> List<T> {
+  var items = List<T>()
   for part in after(report, opening).cut(':').0.split_text(", then ") {
     (span, times) = part.trim_suffix(" times)").cut_text(" (")
     (first, last) = span.cut('-')
@@ -38,6 +38,11 @@ pub fn thread_loom(report: Str) -> Warp {
     labels: follow(report, "Thread columns ", cells(report, "Letter")),
     shafts: follow(report, "Thread columns ", cells(report, "Shaft")).map(shaft => number(shaft)),
   }
+}
+
+// The last column of the phrase, counting from 1.
+pub fn phrase_end(report: Str) -> Int {
+  number(after(report, "The phrase is in columns 1-").cut(',').0)
 }
 
 // The letters that the key puts on this shaft.
