@@ -1,6 +1,7 @@
 // Draws the woven cloth: indigo wool over a ground of unbleached cotton.
 import markup
 import ./draft { Draft }
+import ./loom { Shaft }
 import ./phrase { Phrase }
 import ./svg
 
@@ -20,11 +21,6 @@ const materials: Html = """
   .yarn \{ fill: url(#wool) }
   </style>
   <defs>
-  <pattern id="plain-weave" width="12" height="12" patternUnits="userSpaceOnUse">
-  <rect width="12" height="12" fill="#d9ccb0"/>
-  <path d="M0 0h12M0 6h12M0 12h12" stroke="#eee4cd" stroke-width="4.4"/>
-  <path d="M3 -1.5v3M3 10.5v3M9 4.5v3" stroke="#f8f1e0" stroke-width="4.4" stroke-linecap="round"/>
-  </pattern>
   <pattern id="bare-warp" width="6" height="6" patternUnits="userSpaceOnUse">
   <rect x="1.5" width="3" height="6" fill="#eee4cd"/>
   </pattern>
@@ -37,11 +33,28 @@ const materials: Html = """
 
   """
 
+// This tile lifts its left thread in the first tabby row. The directions begin with the odd shafts,
+// so it has to line up with a thread that's on one of those.
+fn plain_weave(first_shaft: Shaft) -> Html {
+  left = if first_shaft % 2 == 1 { 0 } else { cell }
+  """
+    <defs>
+    <pattern id="plain-weave" x="{left}" width="12" height="12" patternUnits="userSpaceOnUse">
+    <rect width="12" height="12" fill="#d9ccb0"/>
+    <path d="M0 0h12M0 6h12M0 12h12" stroke="#eee4cd" stroke-width="4.4"/>
+    <path d="M3 -1.5v3M3 10.5v3M9 4.5v3" stroke="#f8f1e0" stroke-width="4.4" stroke-linecap="round"/>
+    </pattern>
+    </defs>
+
+    """
+}
+
 pub fn draw(phrase: Phrase, draft: Draft) -> Text {
   width = draft.threads.size * cell
   height = draft.rows.size * cell + 2 * hem
   var parts: List<Html> = [
     materials,
+    plain_weave(draft.threads[0].shaft),
     svg.rect("table", 0, 0, width + 2 * margin, height + 2 * margin),
     svg.rect("fringe", margin, margin - fringe, width, height + 2 * fringe),
     svg.rect("ground", margin, margin, width, height),

@@ -90,7 +90,25 @@ fn check_by_weaving(name: Str, width: Int, max_skip: Int) {
     expect not cloth.any(row => row.contains(side.repeat(max_skip + 1)))
   }
 
-  expect weaver.look_at(read_file("woven/cloth.svg") else panic("it was saved")) == cloth
+  // The ground is plain weave: no tabby row passes two threads, and no thread two tabby rows.
+  tabby = weaver.weave_tabby(result.stdout)
+  for at, row in tabby {
+    expect not row.contains("--") and not row.contains("||")
+    expect at == 0 or row != tabby[at - 1]
+  }
+
+  picture = read_file("woven/cloth.svg") else panic("it was saved")
+  expect weaver.look_at(picture) == cloth
+  expect weaver.look_at_tabby(picture) == tabby
+}
+
+test "the tabby matches the picture, whether the first thread's shaft is odd or even"
+    with scenarios {
+  (width, first_shaft) = each((21, 1), (19, 4))
+  with_tool(() => {
+    expect weaver.thread_loom(run_command("ADA -w {width}").stdout).shafts[0] == first_shaft
+    check_by_weaving("ADA", width, 9)
+  })
 }
 
 test "awkward names make sound cloth" with scenarios {

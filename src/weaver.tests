@@ -51,10 +51,25 @@ pub fn key(report: Str, shaft: Int) -> Text { after(report, "Shaft {shaft}: ").c
 // A line for each pattern row, with - where its yarn shows and | where a lifted thread hides it.
 pub fn weave(report: Str) -> List<Text> {
   shafts = thread_loom(report).shafts
-  follow(report, "Weave rows ", cells(report, "Row")).map(row => {
-    lifted = after(report, "{row} lifts ").first_bytes("1 and 2".size)
-    shafts.map(shaft => if lifted.contains("{shaft}") { "|" } else { "-" }).join("")
-  })
+  row_order(report).map(row => weave_row(shafts, after(report, "{row} lifts ")))
+}
+
+// The same for the tabby row that follows each pattern row.
+pub fn weave_tabby(report: Str) -> List<Text> {
+  shafts = thread_loom(report).shafts
+  lifts = after(report, "Follow each row with one of thin yarn (tabby), lifting ")
+    .cut_text(", in turn.").0
+    .split_text(", then ")
+    .list()
+  List.filled_by(row_order(report).size, at => weave_row(shafts, lifts[at % lifts.size]))
+}
+
+fn row_order(report: Str) -> List<Text> { follow(report, "Weave rows ", cells(report, "Row")) }
+
+// `direction` begins with the two shafts to lift.
+fn weave_row(shafts: [Int], direction: Str) -> Text {
+  lifted = direction.first_bytes("1 and 2".size)
+  shafts.map(shaft => if lifted.contains("{shaft}") { "|" } else { "-" }).join("")
 }
 
 pub fn attribute(element: Str, name: Str) -> Int { number(after(element, " {name}='").cut('\'').0) }
@@ -79,4 +94,23 @@ pub fn look_at(picture: Str, class: Str = "ground", cell: Int = 6) -> List<Text>
   }
 
   rows
+}
+
+// Reads the cloth's ground into lines like those from `weave_tabby`. The ground is a repeated tile,
+// with a short upright stroke where a thread lies over a tabby row. That row runs along the lower
+// edge of its pattern row.
+pub fn look_at_tabby(picture: Str, cell: Int = 6) -> List<Text> {
+  ground = after(picture, "<rect class='ground'")
+  tile = after(picture, `<pattern id="plain-weave"`).cut_text("</pattern>").0.replace(`"`, "'")
+  tile_left = attribute(tile, "x")
+  picture.lines().filter(line => line.starts_with("<use ")).map(line => {
+    y = (attribute(line, "y") + cell) % attribute(tile, "height")
+    List
+      .filled_by(attribute(ground, "width") / cell, thread => {
+        x = (attribute(ground, "x") + thread * cell + cell / 2 - tile_left)
+          % attribute(tile, "width")
+        if tile.contains("M{x} {F64(y) - 1.5}v3") { "|" } else { "-" }
+      })
+      .join("")
+  })
 }
