@@ -46,5 +46,8 @@ fn to_letter(grapheme: Str) -> Letter? {
 fn place_of(char: Char) -> Place {
   if unicode.digit_value(char) is some(digit) { return digit }
   unaccented = unicode.nfd("{char}").char_list()[0]
-  (Int(unicode.upper_char(unaccented)) - Int('A')).floor_mod(26)
+
+  // A letter such as ß isn't given its capital by upper_char, so both cases go by the small one.
+  capital = unicode.upper_char(unicode.lower_char(unaccented))
+  (Int(capital) - Int('A')).floor_mod(26)
 }

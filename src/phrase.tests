@@ -27,3 +27,16 @@ test "the phrase is shown on one line, with no control characters" {
 test "no letter from A to Z is lost, whatever is around it" (before: Text, after: Text) {
   expect texts("{before} q {after}").contains("Q")
 }
+
+test "a capital ẞ goes with ß" { expect places("WEIẞ") == places("Weiß") }
+
+test "case makes no difference to any letter in Unicode" {
+  for code in 0..=0x10ffff {
+    char = Char.of(u32(code)) else continue
+    for other in [unicode.lower_char(char), unicode.upper_char(char)] {
+      if other != char and unicode.is_letter(char) {
+        expect (char, places("{char}")) == (char, places("{other}"))
+      }
+    }
+  }
+}
