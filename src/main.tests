@@ -1,4 +1,5 @@
 // These tests run the real main on a simulated machine.
+import shlex
 import server/scenarios { CommandResult, check_concurrent, run_command, read_file, write_file }
 import ./weaver
 
@@ -68,19 +69,24 @@ test "a picture that can't be saved is reported" with scenarios {
   })
 }
 
+data Spelling {
+  typed: Text,
+  written: Text,  // The letters that the draft should show.
+  plain: Text,    // For each of those, the letter from A to Z that it goes with.
+}
+
+fn capitals(name: Str) -> Spelling { Spelling { typed: name, written: name, plain: name } }
+
 // Runs the command, weaves what it printed, and holds the result to the spec.
-fn check_by_weaving(name: Str, width: Int, max_skip: Int) {
-  result = run_command("{name} -w {width} -s {max_skip} -o woven")
+fn check_by_weaving(name: Spelling, width: Int, max_skip: Int) {
+  result = run_command("-w {width} -s {max_skip} -o woven -- {shlex.quote(name.typed)}")
   expect result.exit_code == 0
 
   warp = weaver.thread_loom(result.stdout)
   expect warp.shafts.size == width
   for at in 1..width { expect (warp.shafts[at - 1] + warp.shafts[at]) % 2 == 1 }
 
-  expect warp.labels.filter(label => label != "+").join("").contains(name)
-  for at, label in warp.labels {
-    expect label == "+" or weaver.key(result.stdout, warp.shafts[at]).contains(label)
-  }
+  check_letters(name, result.stdout)
 
   mirrored = warp.shafts.first_items(if width % 2 == 0 { width - 1 } else { width })
   expect mirrored == mirrored.reversed()
@@ -89,6 +95,10 @@ fn check_by_weaving(name: Str, width: Int, max_skip: Int) {
   for side in ["-", "|"] {
     expect not cloth.any(row => row.contains(side.repeat(max_skip + 1)))
   }
+
+  expect cloth.size == width - 1
+  for at, row in cloth { expect row[at..at + 2] == "--" }
+  check_comparison(result.stdout, cloth)
 
   // The ground is plain weave: no tabby row passes two threads, and no thread two tabby rows.
   tabby = weaver.weave_tabby(result.stdout)
@@ -102,19 +112,112 @@ fn check_by_weaving(name: Str, width: Int, max_skip: Int) {
   expect weaver.look_at_tabby(picture) == tabby
 }
 
+fn check_letters(name: Spelling, report: Str) {
+  labels = weaver.cells(report, "Letter")
+  letters = labels[..weaver.phrase_end(report)].filter(label => label != "+")
+  expect letters == name.written.char_list().map(char => "{char}")
+
+  warp = weaver.thread_loom(report)
+  expect warp.labels.filter(label => label != "+").join("").contains(name.written)
+  for at, label in warp.labels {
+    if label == "+" { continue }
+    letter = letters.find(label) else panic("every other thread is a letter of the phrase")
+    expect weaver.key(report, warp.shafts[at]).has(name.plain[letter])
+  }
+}
+
+// The chosen line is the first with the highest score, and it gives the cloth's longest skip.
+fn check_comparison(report: Str, cloth: [Text]) {
+  lines = report.lines().filter(line => line.contains(" clarity "))
+  scores =
+    lines.filter_map(line => (try line.cut_text("clarity ").1).cut('%').0.replace(".", "").to_int())
+  expect scores.size == lines.size
+
+  best = scores.find_where(score => score == scores.max()) else panic("some mapping is sound")
+  skip = cloth.flat_map(row => row.bytes.chunks_by(side => side).map(run => run.size)).max() else 0
+  expect lines[best].ends_with("longest skip {skip}  <- chosen")
+  expect report.count("<- chosen") == 1
+}
+
 test "the tabby matches the picture, whether the first thread's shaft is odd or even"
     with scenarios {
   (width, first_shaft) = each((21, 1), (19, 4))
   with_tool(() => {
     expect weaver.thread_loom(run_command("ADA -w {width}").stdout).shafts[0] == first_shaft
-    check_by_weaving("ADA", width, 9)
+    check_by_weaving(capitals("ADA"), width, 9)
   })
 }
 
 test "awkward names make sound cloth" with scenarios {
   name = each("A", "AA", "AB", "ZZZZZZZZZZZZ", "HANNAH", "ABCDEFGHIJKLMNOPQRSTUVWXYZ")
   width = each(120, 121)
-  with_tool(() => check_by_weaving(name, width, 5))
+  with_tool(() => check_by_weaving(capitals(name), width, 5))
+}
+
+test "names as people type them can be traced in the cloth" with scenarios {
+  (typed, written, plain) = each(
+    ("Mary-Ann O'Hay, 1848", "MARYANNOHAY1848", "MARYANNOHAYBIEI"),
+    ("  Zoe\u{308}\t& José\n", "ZOËJOSÉ", "ZOEJOSE"),
+    ("-Jo + <Al>", "JOAL", "JOAL"),
+    ("Søren Weiß", "SØRENWEIß", "SVRENWEIC"),
+    ("2009", "2009", "CAAJ"),
+  )
+  width = each(80, 81)
+  with_tool(() => check_by_weaving(Spelling { typed, written, plain }, width, 7))
+}
+
+table Oddity   | typed: Str | written: Str | plain: Str {
+  acute        | "é"        | "É"          | "E"
+  loose_tilde  | "n\u{303}" | "Ñ"          | "N"
+  two_accents  | "Ậ"        | "Ậ"          | "A"
+  sharp_s      | "ß"        | "ß"          | "C"
+  cyrillic     | "я"        | "Я"          | "S"
+  chinese      | "花"       | "花"         | "I"
+  arabic_three | "٣"        | "٣"          | "D"
+  space        | " "        | ""           | ""
+  line_break   | "\n"       | ""           | ""
+  plus         | "+"        | ""           | ""
+  markup       | "<&'"      | ""           | ""
+  heart        | "♥"        | ""           | ""
+}
+
+type Digit = Int where 0 <= it <= 9
+type Keystroke = small(phrase.Place) | digit(Digit) | odd(Oddity)
+type Keystrokes = List<Keystroke> where it.size <= 12
+
+fn spelling_of(keystroke: Keystroke) -> Spelling {
+  match keystroke {
+    :small(place) => Spelling {
+      ..capitals("{Char('A' + u8(place))}"),
+      typed: "{Char('a' + u8(place))}",
+    }
+    :digit(digit) => Spelling {
+      typed: "{digit}",
+      written: "{digit}",
+      plain: "{Char('A' + u8(digit))}",
+    }
+    :odd(oddity) => Spelling { typed: oddity.typed, written: oddity.written, plain: oddity.plain }
+  }
+}
+
+test "any mix of letters, digits, accents and punctuation can be traced in the cloth" (
+  keystrokes: Keystrokes,
+) with scenarios {
+  parts = keystrokes.map(keystroke => spelling_of(keystroke))
+  name = Spelling {
+    typed: parts.map(part => part.typed).join(""),
+    written: parts.map(part => part.written).join(""),
+    plain: parts.map(part => part.plain).join(""),
+  }
+
+  arguments = "-w 61 -- {shlex.quote(name.typed)}"
+  with_tool(() => {
+    if name.written.is_empty() {
+      expect run_command(arguments).exit_code == 2
+    } else {
+      check_by_weaving(name, 61, advised(arguments, "--max-skip ") else 9)
+    }
+  })
 }
 
 type Name = List<phrase.Place> where 1 <= it.size <= 16
@@ -130,7 +233,7 @@ test "a weaver who takes the command's advice gets sound cloth that matches the 
   with_tool(() => {
     width = advised("{name} -w {first_width} -s {first_limit}", "at least ") else first_width
     max_skip = advised("{name} -w {width} -s {first_limit}", "--max-skip ") else first_limit
-    check_by_weaving(name, width, max_skip)
+    check_by_weaving(capitals(name), width, max_skip)
   })
 }
 
