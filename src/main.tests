@@ -247,3 +247,31 @@ fn advised(arguments: Str, words: Str) -> Int? {
 test "two runs at once leave the draft and the cloth of just one" with scenarios {
   with_tool(() => check_concurrent("Ada -w 21", "Jo -w 15"))
 }
+
+fn pictures() -> (Text?, Text?) {
+  (read_file("coverlet/draft.svg"), read_file("coverlet/cloth.svg"))
+}
+
+test "a run that's refused leaves the old pictures alone" with scenarios {
+  (arguments, exit_code) = each(("Jo -w 2", 1), ("Jo -w 15 -s 2", 1), ("'?!' -w 15", 2))
+  with_tool(() => {
+    expect run_command("Ada -w 21").exit_code == 0
+    before = pictures()
+    expect run_command(arguments).exit_code == exit_code
+    expect pictures() == before
+  })
+}
+
+test "a run that's cut short never leaves a draft beside another run's cloth" with scenarios {
+  with_tool(() => {
+    expect run_command("Jo -w 15").exit_code == 0
+    wanted = pictures()
+    expect run_command("Ada -w 21").exit_code == 0
+    before = pictures()
+
+    result = simulate(() => run_command("Jo -w 15"))
+    left = pictures()
+    expect left == before or left == (before.0, none) or left == (wanted.0, none) or left == wanted
+    if result.exit_code == 0 { expect left == wanted }
+  })
+}
