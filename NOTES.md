@@ -6,6 +6,7 @@
 - **Can an even width be mirrored?** Not exactly, since its two middle threads would share a shaft. Alternation wins, and the right edge has one thread more than the left.
 - **Does a skip on the back count?** Here it does, since it snags just as one on the face does.
 - **What makes a pattern clear?** Here it's blocks of four threads or more, with all four blocks in even use. The score was tuned by eye.
+- **Is an "encoding" a mapping, or a mapping with its added threads?** Here it's a mapping, scored on the one threading that the search gives it. Another threading often scores higher: it did for 17 of 40 ordinary names at width 241, by up to 29 points. Finding those would take a different search, and would change those names' cloth. README.md has an example.
 
 ## Rules that must always hold
 1. Odd and even shafts alternate across my whole warp, at mirrors and repeats too.

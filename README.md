@@ -29,6 +29,9 @@ For any draft that's accepted:
 
 The chosen mapping has the highest clarity score of those that weren't rejected, and one is always chosen if there is one.
 
+## Where "clearest" stops
+Each mapping is scored on one threading, so the winner is the clearest of at most 18 drafts, and not of every way to thread your phrase. The search that chooses the added threads' shafts counts bold blocks and how many of the four are used. It doesn't see how evenly they're used, which the score does, so it can miss by a lot. "Charles Baker" at width 241 gets 55.7% from common 1243, threaded 343414143432121. The same mapping threaded 323414143432121 would score 80.3%, with the same longest skip of 7.
+
 ## What's only tested
 - Finding the letters in what you typed, the mappings' tables, and the clarity score itself.
 - That a mapping is rejected for its skips only if no choice of shafts for its added threads could save it. This is compared with trying every choice, on short phrases.

@@ -24,3 +24,18 @@ test "a sound mapping beats a rejected one, however unclear it is" {
   expect clearest(trials_of([:too_wide(99), :sound(draft_of([1, 3]), 0)]))?.clarity == 0
   expect clearest(trials_of([:too_wide(99), :long_skip(20)])) is none
 }
+
+// README.md gives this as the example of where "clearest" stops.
+test "the search for links can miss a threading that would score higher" {
+  name = phrase.parse("Charles Baker") else panic("it has letters")
+  design = clearest(try_all(name, Limits { width: 241, max_skip: 9 })) else panic("it fits")
+  expect (design.mapping.name(), design.clarity) == ("common 1243", 557)
+
+  anchors = motif.anchors(design.mapping.shafts(name))
+  steps = List.filled_by(anchors.size - 1, gap => if gap is 0 | 8 { Step.down } else { Step.up })
+  threads = motif.link(anchors, steps)
+  expect threads.map(thread => "{thread.shaft}").join("") == "323414143432121"
+
+  missed = Draft(design.draft.layout, threads)
+  expect (clarity.of(missed.rows), missed.longest_skip()) == (803, 7)
+}
