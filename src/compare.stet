@@ -139,6 +139,16 @@ pub fn clearest(trials: [Trial]) -> Design? {
     if trial.verdict is :sound(_, clarity) { result is some(design) and design.clarity >= clarity }
   }
 
+  claim if result is some(design) {
+    any at, trial in trials {
+      trial.mapping == design.mapping
+        and trial.verdict == :sound(design.draft, design.clarity)
+        and every earlier in trials[..at] {
+          if earlier.verdict is :sound(_, clarity) { clarity < design.clarity }
+        }
+    }
+  }
+
   var best: Design? = none
   for trial in trials {
     :sound(draft, clarity) = trial.verdict else continue

@@ -73,6 +73,7 @@ pub fn anchors(letter_shafts: [Shaft]) -> List<Thread> {
   claim spells(result, letter_shafts)
   claim result.size >= 2 and crosses_ring(result)
   claim size_with_links(result) == needed_size(letter_shafts)
+  claim every at, anchor in result { (anchor.letter is none) == (at == letter_shafts.size) }
 
   var threads =
     List.filled_by(letter_shafts.size, at => Thread { shaft: letter_shafts[at], letter: at })
