@@ -117,9 +117,12 @@ pub fn choose(anchors: [Thread], layout: Layout, max_skip: Int) -> List<Step> {
 
   var best = routes.find_max_by(route => route.final_merit(layout).rank())
     else panic("every route can be continued")
+
+  // No route has shorter skips than the winner, and so no choice of steps does.
   spec winner = routes[best].tally()
   prove every route in routes { winner.final_skip() <= route.tally().final_skip() }
   prove every other: List<Step> { winner.final_skip() <= search.final_skip(other) }
+
   var steps = List.filled(gaps.size, Step.up)
   for at, arrivals in reverse gaps {
     invariant steps.size == gaps.size

@@ -107,10 +107,6 @@ pub fn link(anchors: [Thread], steps: [Step]) -> List<Thread> {
 
   var threads = List<Thread>()
   for at, anchor in anchors {
-    invariant threads == linked(anchors[..at], steps)
-    invariant threads.size == size_with_links(anchors[..at])
-    invariant if at > 0 { threads.last() == anchors[at - 1] }
-
     if threads.last() is some(previous) and not loom.alternate(previous.shaft, anchor.shaft) {
       threads.push(Thread { shaft: steps[at - 1].from(previous.shaft), letter: none })
     }

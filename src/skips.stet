@@ -42,11 +42,11 @@ pub proof fn motif_decides(draft: Draft, motif: [Thread], limit: Int) {
   if keeps_to(motif, draft.layout, limit) {
     has_two_blocks(motif)
     prove is_zigzag(motif, 0, 1)
-    prove limit >= 1
     prove every row: Block, from: Int, to: Int {
       if is_skip(draft.threads, row, from, to) and to - from > 1 { to - from <= limit }
     } by {
-      skip_is_zigzag(draft.threads, row, from, to)
+      // Only two shafts are on each side of the yarn, and the threads alternate between them.
+      prove is_zigzag(draft.threads, from, to - 1)
       zigzag_is_in_motif(draft.layout, motif, draft.threads, from, to - 1, limit)
     }
   }
@@ -59,11 +59,7 @@ proof fn zigzag_is_skip(draft: Draft, first: Int, last: Int) {
   two_shafts(draft.threads, first, last)
 }
 
-proof fn skip_is_zigzag(threads: [Thread], row: Block, from: Int, to: Int) {
-  require alternates(threads), is_skip(threads, row, from, to), to - from > 1
-  claim is_zigzag(threads, from, to - 1)
-}
-
+// Where the warp has a skip as long as this zigzag's reach.
 spec fn place_in_warp(layout: Layout, first: Int, last: Int) -> Int {
   layout.lead()
     + if first == 0 and last < layout.motif_size - 1 { layout.period() - last } else { first }
@@ -98,8 +94,6 @@ proof fn zigzag_is_in_warp(
 
   spec start = place_in_warp(layout, first, last)
   claim is_zigzag(threads, start, start + reach(layout, first, last) - 1)
-
-  two_repeats(layout, motif, threads, 0)
 }
 
 proof fn zigzag_is_in_motif(
@@ -120,7 +114,8 @@ proof fn zigzag_is_in_motif(
   start = layout.lead() + count * period
   two_repeats(layout, motif, threads, count)
   (left, right) = (first - start, last - start)
-  prove 0 <= left < period
+
+  // So one side of the mirror at the end of this repeat has at most `after_first_repeat` threads.
   prove start >= layout.lead() or start + period <= layout.lead()
 
   // Cut it at the mirrors. Each piece is a zigzag of the motif, and none is the whole motif, so

@@ -82,8 +82,6 @@ proof fn edges_match(layout: Layout, at: Int) {
   require 0 <= at <= layout.last_mirrored()
   claim layout.source(at) == layout.source(layout.last_mirrored() - at)
 
-  prove layout.last_mirrored() == 2 * layout.lead() + layout.repeats() * layout.period()
-
   counted_backward(at - layout.lead(), layout.repeats(), layout.period())
 }
 

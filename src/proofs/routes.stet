@@ -25,6 +25,7 @@ spec fn Tally.across_gap(self, from: Thread, to: Thread, step: Step, layout: Lay
   @with_row(loom.block_of(from.shaft, link), layout).with_row(loom.block_of(link, to.shaft), layout)
 }
 
+// The tally of a finished motif. Its threads alternate, so the step is never used.
 spec fn tally_of(threads: [Thread], layout: Layout, max_skip: Int) -> Tally {
   if threads.size < 2 {
     return Tally { block: none, rows: 0, is_first: true, skip: max_skip }
@@ -62,8 +63,6 @@ proof fn tally_so_far(threads: [Thread], layout: Layout, max_skip: Int, limit: I
   decreases end
 
   if end > 1 { tally_so_far(threads, layout, max_skip, limit, end - 1) }
-  prove tally == tally_of(threads[..end], layout, max_skip)
-    .with_row(loom.block_of(threads[end - 1].shaft, threads[end].shaft), layout)
 }
 
 proof fn tally_is_right(threads: [Thread], layout: Layout, max_skip: Int, limit: Int) {

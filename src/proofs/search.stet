@@ -58,6 +58,7 @@ spec fn routes_after(start: Route, gaps: [List<Arrival>], count: Int) -> [Route]
   arrivals.map(arrival => arrival.route)
 }
 
+// Each gap's arrivals follow on from those of the gap before.
 spec fn Search.is_recorded_in(self, start: Route, gaps: [List<Arrival>]) -> Bool {
   gaps.size < @anchors.size and every at, arrivals in gaps {
     gap = Gap { from: @anchors[at], to: @anchors[at + 1], layout: @layout }
@@ -111,6 +112,8 @@ proof fn least_tally_skips_least(search: Search, steps: [Step]) {
     }
   } by {
     final_skip_is_right(search, other, limit)
+
+    // The other tally is within the limit, so this one is too.
     final_skip_is_right(search, steps, limit)
   }
 }
