@@ -20,19 +20,30 @@ It prints how each mapping did and how to weave the winner, and saves two pictur
 It exits with 1 if every mapping was rejected, and says what width or limit to try. It exits with 2 for a bad command line, and with 3 if it couldn't write its output.
 
 ## What's proved
+The proofs begin once your phrase's letters have been found, and end at the chosen draft, before it's printed or drawn. They cover the runs that finish, and don't rule out a panic or running out of memory.
+
 For any draft that's accepted:
 - Odd and even shafts alternate across the whole warp, at mirrors and repeats too.
-- The warp is exactly as wide as you asked. It holds the phrase and its mirror image, and the rest repeats them.
+- The warp is exactly as wide as you asked. It holds the phrase and its mirror image, and the rest repeats them out to both edges.
+- An odd width reads the same from either edge, and so does an even one without its last thread.
 - The phrase's threads, apart from those marked as added, are its letters: each once, in order, and on the shaft that the mapping gives it.
+- It has one added thread for each pair of neighboring letters that don't alternate, and two more to turn on if all its letters fall within one block. It has no others.
 - Each row leaves down the shafts of two neighboring threads, taken in order, and lifts the other two.
-- The pattern yarn never skips more than your limit, on the face or the back. That's checked on every run, by a measure that's proved not to miss a skip.
+- The pattern yarn never skips more than your limit, on the face or the back. That's checked on every run, by a measure that's proved to give exactly the longest skip.
 
-The chosen mapping has the highest clarity score of those that weren't rejected, and one is always chosen if there is one.
+For any mapping that's rejected:
+- If it's for the width, the width that it gives is more than yours, and is exactly what those threads and their mirror image take.
+- If it's for a skip, no choice of shafts for its linking threads keeps to your limit, and the skip that it gives is the longest one in the choice that comes closest. Adding more threads, or moving the added thread that a mirror turns on, isn't among those choices.
+
+Every mapping is tried, and each one that's accepted gets the score of its own draft's rows. The chosen one is the first with the highest score, and you're refused only if they were all rejected.
 
 ## Where "clearest" stops
 Each mapping is scored on one threading, so the winner is the clearest of at most 18 drafts, and not of every way to thread your phrase. The search that chooses the added threads' shafts counts bold blocks and how many of the four are used. It doesn't see how evenly they're used, which the score does, so it can miss by a lot. "Charles Baker" at width 241 gets 55.7% from common 1243, threaded 343414143432121. The same mapping threaded 323414143432121 would score 80.3%, with the same longest skip of 7.
 
 ## What's only tested
-- Finding the letters in what you typed, the mappings' tables, and the clarity score itself.
-- That a mapping is rejected for its skips only if no choice of shafts for its added threads could save it. This is compared with trying every choice, on short phrases.
-- The printed text, the pictures and saving them. A simulated weaver follows the printed directions, and has to get sound cloth that matches cloth.svg. draft.svg is read back and compared with the same text.
+- Reading your options, finding the letters in what you typed, and the mappings' tables. That case is ignored is tried on every letter in Unicode.
+- The score's formula, against a model in whole numbers. That a higher score looks clearer was only judged by eye.
+- That the search finds the boldest threading for the number of blocks that it uses. This is compared with trying every choice, on short phrases.
+- The printed text and cloth.svg. A simulated weaver follows the directions, tabby rows included, and has to get sound cloth that matches the picture. Its phrases have spaces, punctuation, digits, accents and other alphabets.
+- draft.svg. Its threading, tie-up, rows, drawdown, directions, key, numbers and shaded mirrors are read back, and the sheet alone has to weave the printed cloth. The tests read both pictures' markup, so nothing checks their colors or that the text fits in your fonts.
+- Saving. A draft is never left beside another run's cloth when two runs overlap, or when one is killed, loses power or meets a failing disk.
