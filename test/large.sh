@@ -17,3 +17,8 @@ expect_count coverlet/cloth.svg '<use ' 200000
 phrase=$(awk 'BEGIN { for (i = 0; i < 500; i++) printf "A" }')
 "$PROGRAM" "$phrase" --width 4001 > out
 expect_count coverlet/draft.svg "class='letter'" 500
+
+# Such a phrase takes about as long as any other of its length, which is a second or so.
+phrase=$(awk 'BEGIN { for (i = 0; i < 6000; i++) printf "A" }')
+timeout 30 "$PROGRAM" "$phrase" --width 24001 > out
+expect_count coverlet/draft.svg "class='letter'" 6000
