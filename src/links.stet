@@ -30,6 +30,14 @@ data Route {
   used: BlockSet,
 }
 
+fn Route.start(max_skip: Int) -> Route {
+  Route {
+    merit: Merit { skip: max_skip, boldness: 0 },
+    run: Run { block: none, rows: 0, is_first: true },
+    used: [false; 4],
+  }
+}
+
 // The merit once the open run has ended too. A repeat has each run twice, but at either end of the
 // motif the two are joined.
 fn Route.ended(self, layout: Layout, is_last: Bool) -> Merit {
@@ -98,12 +106,7 @@ pub fn choose(anchors: [Thread], layout: Layout, max_skip: Int) -> List<Step> {
   claim skips_least(result, anchors, layout, max_skip)
 
   spec search = Search { anchors, layout, max_skip }
-  start = Route {
-    merit: Merit { skip: max_skip, boldness: 0 },
-    run: Run { block: none, rows: 0, is_first: true },
-    used: [false; 4],
-  }
-
+  start = Route.start(max_skip)
   var routes: List<Route> = [start], gaps = List<List<Arrival>>()
   for at in 1..anchors.size {
     invariant gaps.size == at - 1 and routes == routes_after(start, gaps, gaps.size)

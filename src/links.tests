@@ -61,3 +61,17 @@ test "no other choice within the limit is bolder for its variety" (
     if other.longest_skip() <= max_skip { expect boldness(other) <= found }
   }
 }
+
+// The search's time and memory are the number of gaps times the routes that it follows across each.
+test "a long phrase keeps the search to a few routes, however it repeats and whatever the limit" (
+  refrain: FewShafts,
+  max_skip: Size,
+) {
+  anchors = motif.anchors(List.filled_by(100, at => refrain[at % refrain.size]))
+  layout = Layout { width: 100_001, motif_size: 20_000 }  // The anchors are just its beginning.
+  var routes: List<Route> = [Route.start(max_skip)]
+  for at in 1..anchors.size {
+    routes = cross_gap(routes, anchors[at - 1], anchors[at], layout).map(arrival => arrival.route)
+    expect 1 <= routes.size <= 32
+  }
+}
