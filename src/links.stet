@@ -10,6 +10,11 @@ import ./warp { Layout }
 
 part proofs/routes, proofs/search
 
+// The search follows `route_budget / motif_size` routes at a time, or `least_room` if that's more.
+// So a name is searched in full, and a long phrase takes time in step with its length.
+const route_budget = 131_072
+const least_room = 16
+
 // How good some runs of rows are.
 data Merit {
   skip: Int,  // Their longest skip, or the limit if that's more, since any skip within it will do.
@@ -60,6 +65,20 @@ fn Route.final_merit(self, layout: Layout) -> Merit {
 
   merit = @ended(layout, is_last: true)
   Merit { ..merit, boldness: merit.boldness * @used.count(is_used => is_used).pow(2) }
+}
+
+// This sorts the routes that have done best so far to the front.
+fn Route.promise(self, layout: Layout) -> (Int, Int) {
+  merit = @ended(layout, is_last: false)
+  (merit.skip, -merit.boldness)
+}
+
+// However the two routes go on, this one's longest skip won't be the longer.
+fn Route.skips_no_more_than(self, other: Route) -> Bool {
+  @run.block == other.run.block
+    and @run.is_first == other.run.is_first
+    and @run.rows <= other.run.rows
+    and @merit.skip <= other.merit.skip
 }
 
 fn Route.add_row(edit self, block: Block, layout: Layout) {
@@ -168,5 +187,30 @@ fn cross_gap(routes: [Route], from: Thread, to: Thread, layout: Layout) -> List<
     }
   }
 
-  best.values()
+  shortlist(best.values(), layout)
+}
+
+// Keeps the most promising arrivals that there's room for, and any other that might still have
+// shorter skips than all of them.
+fn shortlist(arrivals: [Arrival], layout: Layout) -> List<Arrival> {
+  claim every arrival in result { arrivals.has(arrival) }
+  claim every arrival in arrivals { has_as_good(result, arrival.route.tally()) }
+
+  room = max(route_budget / layout.motif_size, least_room)
+  if arrivals.size <= room { return arrivals }
+
+  ranked = arrivals.sorted_by(arrival => arrival.route.promise(layout))
+  var kept = copy ranked[..room]
+
+  // The shortest runs go first, since each of them can stand in for many longer ones.
+  others = ranked[room..].sorted_by(arrival => (arrival.route.run.rows, arrival.route.merit.skip))
+  for at, other in others {
+    invariant every arrival in kept { ranked.has(arrival) }
+    invariant every arrival in ranked[..room] { kept.has(arrival) }
+    invariant every done in others[..at] { has_as_good(kept, done.route.tally()) }
+
+    if not kept.any(rival => rival.route.skips_no_more_than(other.route)) { kept.push(other) }
+  }
+
+  kept
 }

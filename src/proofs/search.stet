@@ -17,9 +17,13 @@ spec fn Search.final_skip(self, steps: [Step]) -> Int {
 
 spec fn Tally.is_as_good_as(self, other: Tally) -> Bool {
   @block == other.block
-    and @rows == other.rows
+    and @rows <= other.rows
     and @is_first == other.is_first
     and @skip <= other.skip
+}
+
+spec fn has_as_good(arrivals: [Arrival], tally: Tally) -> Bool {
+  any arrival in arrivals { arrival.route.tally().is_as_good_as(tally) }
 }
 
 // Every choice of steps so far has a route that's as good.
@@ -43,8 +47,7 @@ spec fn Gap.explains_all(self, best: Map<(Run, BlockSet), Arrival>, routes: [Rou
 
 // Some arrival is as good as this route would be after this step.
 spec fn Gap.continues(self, route: Route, step: Step, arrivals: [Arrival]) -> Bool {
-  tally = route.tally().across_gap(@from, @to, step, @layout)
-  any arrival in arrivals { arrival.route.tally().is_as_good_as(tally) }
+  has_as_good(arrivals, route.tally().across_gap(@from, @to, step, @layout))
 }
 
 spec fn Gap.continues_all(self, routes: [Route], arrivals: [Arrival]) -> Bool {
