@@ -39,3 +39,12 @@ test "the search for links can miss a threading that would score higher" {
   missed = Draft(design.draft.layout, threads)
   expect (clarity.of(missed.rows), missed.longest_skip()) == (803, 7)
 }
+
+test "a looser skip limit doesn't give a less clear cloth" {
+  name = phrase.parse(each("Charles Baker", "Margaret Atwater")) else panic("it has letters")
+  scores = [5, 6, 7, 8, 9].filter_map(
+    max_skip => clearest(try_all(name, Limits { width: 241, max_skip }))?.clarity
+  )
+  expect scores.size == 5
+  expect scores == scores.sorted()
+}
