@@ -62,6 +62,30 @@ test "no other choice within the limit is bolder for its variety" (
   }
 }
 
+fn check_is_clearest(letter_shafts: [Shaft], max_skip: Int, spare: Size) {
+  anchors = motif.anchors(letter_shafts)
+  motif_size = motif.linked_size(anchors)
+  layout = Layout { width: warp.least_width(motif_size) + spare, motif_size }
+  found = clarity.of(Draft(layout, motif.link(anchors, choose(anchors, layout, max_skip))).rows)
+  for other in every_draft(anchors, layout) {
+    if other.longest_skip() <= max_skip { expect clarity.of(other.rows) <= found }
+  }
+}
+
+type WideSpare = Int where 0 <= it <= 100
+
+test "no other choice within the limit weaves a clearer cloth" (
+  letter_shafts: FewShafts,
+  max_skip: SmallLimit,
+  spare: WideSpare,
+) {
+  check_is_clearest(letter_shafts, max_skip, spare)
+}
+
+test "nor does one for twelve letters that all need links" {
+  check_is_clearest([1, 1, 3, 1, 3, 3, 3, 1, 1, 1, 3, 1], each(5, 9), each(0, 67))
+}
+
 // The search's time and memory are the number of gaps times the routes that it follows across each.
 test "a long phrase keeps the search to a few routes, however it repeats and whatever the limit" (
   refrain: FewShafts,
