@@ -6,7 +6,7 @@
 - **Can an even width be mirrored?** Not exactly, since its two middle threads would share a shaft. Alternation wins, and the right edge has one thread more than the left.
 - **Does a skip on the back count?** Here it does, since it snags just as one on the face does.
 - **What makes a pattern clear?** Here it's blocks of four threads or more, with all four blocks in even use. The score was tuned by eye.
-- **Is an "encoding" a mapping, or a mapping with its added threads?** Here it's a mapping, scored on the one threading that the search gives it. Another threading often scores higher: it did for 17 of 40 ordinary names at width 241, by up to 29 points. Finding those would take a different search, and would change those names' cloth. README.md has an example.
+- **Must a long phrase get its very clearest threading?** Here it may miss by a point or so, since a full search takes far more time and memory. README.md has an example.
 
 ## Rules that must always hold
 1. Odd and even shafts alternate across my whole warp, at mirrors and repeats too.
@@ -20,7 +20,7 @@
 ## Other rules
 - Spaces, punctuation and symbols get no thread, and a phrase with nothing else is refused.
 - Case is ignored, and a letter with an accent goes with its plain one. Digits go with A to J. Any other letter, such as Ø or Я, takes a place in the alphabet by its Unicode number.
-- One thread is added between two letters that are both on odd shafts or both on even ones. Its shaft is chosen first to keep to the skip limit, and then for bold and varied blocks.
+- One thread is added between two letters that are both on odd shafts or both on even ones. Its shaft is chosen first to keep to the skip limit, and then for the highest score across the whole cloth. So it can change with the width.
 - If a mapping puts every letter on one shaft, or on two neighboring ones, two threads are added after the last letter, to tie the pattern yarn down.
 - A mirror turns on a single thread, which isn't doubled. So there's always a skip of at least 3.
 - Whole repeats are centered, and the pattern carries on to each edge. No border or selvedge threads are added.

@@ -38,12 +38,13 @@ For any mapping that's rejected:
 Every mapping is tried, and each one that's accepted gets the score of its own draft's rows. The chosen one is the first with the highest score, and you're refused only if they were all rejected.
 
 ## Where "clearest" stops
-Each mapping is scored on one threading, so the winner is the clearest of at most 18 drafts, and not of every way to thread your phrase. The search that chooses the added threads' shafts counts bold blocks and how many of the four are used. It doesn't see how evenly they're used, which the score does, so it can miss by a lot. "Charles Baker" at width 241 gets 55.7% from common 1243, threaded 343414143432121. The same mapping threaded 323414143432121 would score 80.3%, with the same longest skip of 7.
+Each mapping gets the shafts for its linking threads that score highest within your limit. Up to 12 letters, the search has room for every choice. A longer phrase may have too many, and then it follows the most promising, so it can fall a little short. "The quick brown fox jumps over the lazy dog, and runs home to the old coverlet" at width 401 gets 87.0%, where 87.1% is possible. That never causes a rejection.
 
 ## What's only tested
 - Reading your options, finding the letters in what you typed, and the mappings' tables. That case is ignored is tried on every letter in Unicode.
 - The score's formula, against a model in whole numbers. That a higher score looks clearer was only judged by eye.
-- That the search finds the boldest threading for the number of blocks that it uses. This is compared with trying every choice, on short phrases.
+- That the search finds each mapping's clearest threading. This is compared with weaving every choice, on short phrases.
+- That its time and memory keep in step with the phrase's length.
 - The printed text and cloth.svg. A simulated weaver follows the directions, tabby rows included, and has to get sound cloth that matches the picture. Its phrases have spaces, punctuation, digits, accents and other alphabets.
 - draft.svg. Its threading, tie-up, rows, drawdown, directions, key, numbers and shaded mirrors are read back, and the sheet alone has to weave the printed cloth. The tests read both pictures' markup, so nothing checks their colors or that the text fits in your fonts.
 - Saving. A draft is never left beside another run's cloth when two runs overlap, or when one is killed, loses power or meets a failing disk.

@@ -25,19 +25,14 @@ test "a sound mapping beats a rejected one, however unclear it is" {
   expect clearest(trials_of([:too_wide(99), :long_skip(20)])) is none
 }
 
-// README.md gives this as the example of where "clearest" stops.
-test "the search for links can miss a threading that would score higher" {
+test "a name gets the threading that uses its blocks most evenly" {
   name = phrase.parse("Charles Baker") else panic("it has letters")
   design = clearest(try_all(name, Limits { width: 241, max_skip: 9 })) else panic("it fits")
-  expect (design.mapping.name(), design.clarity) == ("common 1243", 557)
+  expect (design.mapping.name(), design.clarity) == ("common 1243", 803)
 
-  anchors = motif.anchors(design.mapping.shafts(name))
-  steps = List.filled_by(anchors.size - 1, gap => if gap is 0 | 8 { Step.down } else { Step.up })
-  threads = motif.link(anchors, steps)
+  threads = design.draft.repeat_threads()[..design.draft.layout.motif_size]
   expect threads.map(thread => "{thread.shaft}").join("") == "323414143432121"
-
-  missed = Draft(design.draft.layout, threads)
-  expect (clarity.of(missed.rows), missed.longest_skip()) == (803, 7)
+  expect design.draft.longest_skip() == 7
 }
 
 test "a looser skip limit doesn't give a less clear cloth" {
@@ -47,4 +42,12 @@ test "a looser skip limit doesn't give a less clear cloth" {
   )
   expect scores.size == 5
   expect scores == scores.sorted()
+}
+
+// README.md gives this as the example of where "clearest" stops. With room for every route, the
+// search finds 871, for threes 1243.
+test "a phrase that's too long to search in full still comes close to its best" {
+  typed = "The quick brown fox jumps over the lazy dog, and runs home to the old coverlet"
+  words = phrase.parse(typed) else panic("it has letters")
+  expect clearest(try_all(words, Limits { width: 401, max_skip: 9 }))?.clarity == 870
 }

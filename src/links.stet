@@ -1,8 +1,8 @@
 // Chooses a shaft for each added thread. Two would do for each, and the choice decides whether a
 // block grows or ends, so it matters as much to the pattern as the mapping does.
 //
-// This only proposes. The draft that comes of it is measured before it's accepted.
-import ./clarity
+// This only proposes. The draft that comes of it is measured and scored afresh.
+import ./clarity { Totals }
 import ./loom { Block, Step }
 import ./motif { Thread, alternates }
 import ./skips { is_zigzag }
@@ -18,74 +18,95 @@ const least_room = 16
 // How good some runs of rows are.
 data Merit {
   skip: Int,  // Their longest skip, or the limit if that's more, since any skip within it will do.
-  boldness: Int,
+  totals: Totals,  // Across the whole cloth.
 }
 
-fn Merit.rank(self) -> (Int, Int) { (-@skip, @boldness) }
+// Neighboring rows of one block, which begin at row `start` of the motif.
+data Run { block: Block?, start: Size, rows: Size } where block is none or rows > 0
 
-// Neighboring rows of one block.
-data Run { block: Block?, rows: Size, is_first: Bool }
-
-type BlockSet = [Bool; 4]
+fn Run.is_first(self) -> Bool { @start == 0 }
 
 // One way of threading the motif as far as some anchor.
 data Route {
   merit: Merit,  // Of the runs that have ended.
   run: Run,      // The one that may still grow.
-  used: BlockSet,
 }
 
 fn Route.start(max_skip: Int) -> Route {
   Route {
-    merit: Merit { skip: max_skip, boldness: 0 },
-    run: Run { block: none, rows: 0, is_first: true },
-    used: [false; 4],
+    merit: Merit { skip: max_skip, totals: Totals {} },
+    run: Run { block: none, start: 0, rows: 0 },
   }
 }
 
-// The merit once the open run has ended too. A repeat has each run twice, but at either end of the
-// motif the two are joined.
+// The merit once the open run has ended too.
 fn Route.ended(self, layout: Layout, is_last: Bool) -> Merit {
   rows = @run.rows
   joined = if is_last {
     rows
-  } else if @run.is_first {
+  } else if @run.is_first() {
     min(rows, layout.after_first_repeat())
   } else {
     0
   }
 
-  boldness = if joined > 0 { clarity.boldness(rows + joined) } else { 2 * clarity.boldness(rows) }
-  Merit { skip: max(@merit.skip, rows + joined + 1), boldness: @merit.boldness + boldness }
+  var totals = @merit.totals
+  @run.add_copies(edit totals, layout, is_last)
+  Merit { skip: max(@merit.skip, rows + joined + 1), totals }
 }
 
-// Like clarity, this rewards variety, but it only knows which blocks are used and not how evenly.
-fn Route.final_merit(self, layout: Layout) -> Merit {
-  claim result.skip == @tally().final_skip()
+// The cloth has a run twice in each whole repeat, and may have some of it beyond them on each side.
+// At either end of the motif, two copies are joined.
+fn Run.add_copies(self, edit totals: Totals, layout: Layout, is_last: Bool) {
+  block = @block else panic("a run that ends has rows")
+  repeats = layout.repeats()
+  left = (layout.lead() - @start).clamp(0, @rows)
+  right = (layout.trail() - @start).clamp(0, @rows)
+  if @is_first() {
+    totals.add_run(block, left + @rows)
+    totals.add_run(block, 2 * @rows, times: repeats - 1)
+    totals.add_run(block, @rows + right)
+    return
+  }
+
+  totals.add_run(block, left)
+  totals.add_run(block, right)
+  if is_last {
+    totals.add_run(block, 2 * @rows, times: repeats)
+  } else {
+    totals.add_run(block, @rows, times: 2 * repeats)
+  }
+}
+
+// Of the routes through the whole motif, the one with the highest rank wins.
+fn Route.final_rank(self, layout: Layout) -> (Int, Int) {
+  claim result.0 == -@tally().final_skip()
 
   merit = @ended(layout, is_last: true)
-  Merit { ..merit, boldness: merit.boldness * @used.count(is_used => is_used).pow(2) }
+  (-merit.skip, merit.totals.score())
 }
 
+// This only compares routes that have as many rows of each block.
+fn Route.rank(self) -> (Int, Int) { (-@merit.skip, @merit.totals.boldness) }
+
 // This sorts the routes that have done best so far to the front.
-fn Route.promise(self, layout: Layout) -> (Int, Int) {
+fn Route.promise(self, layout: Layout) -> (Int, F64) {
   merit = @ended(layout, is_last: false)
-  (merit.skip, -merit.boldness)
+  (merit.skip, -merit.totals.unrounded_score())
 }
 
 // However the two routes go on, this one's longest skip won't be the longer.
 fn Route.skips_no_more_than(self, other: Route) -> Bool {
   @run.block == other.run.block
-    and @run.is_first == other.run.is_first
+    and @run.is_first() == other.run.is_first()
     and @run.rows <= other.run.rows
     and @merit.skip <= other.merit.skip
 }
 
 fn Route.add_row(edit self, block: Block, layout: Layout) {
-  @used[Int(block)] = true
   if @run.block is some(open) and open != block {
     @merit = @ended(layout, is_last: false)
-    @run = Run { block, rows: 1, is_first: false }
+    @run = Run { block, start: @run.start + @run.rows, rows: 1 }
   } else {
     @run = Run { ..@run, block, rows: @run.rows + 1 }
   }
@@ -116,8 +137,9 @@ pub spec fn skips_least(steps: [Step], anchors: [Thread], layout: Layout, max_sk
   }
 }
 
-// Returns the steps for `motif.link` that make the boldest and most varied blocks within the limit.
-// If none keep to it, they're those that come closest.
+// Returns the steps for `motif.link` that make the clearest cloth within the limit, among the
+// routes that there's room to follow. If no steps keep to the limit, they're those that come
+// closest.
 pub fn choose(anchors: [Thread], layout: Layout, max_skip: Int) -> List<Step> {
   require anchors.size >= 2
   proved require layout.motif_size == motif.size_with_links(anchors)
@@ -137,8 +159,8 @@ pub fn choose(anchors: [Thread], layout: Layout, max_skip: Int) -> List<Step> {
     gaps.push(arrivals)
   }
 
-  var best = routes.find_max_by(route => route.final_merit(layout).rank())
-    else panic("every route can be continued")
+  var best =
+    routes.find_max_by(route => route.final_rank(layout)) else panic("every route can be continued")
 
   // No route has shorter skips than the winner, and so no choice of steps does.
   spec winner = routes[best].tally()
@@ -160,14 +182,15 @@ pub fn choose(anchors: [Thread], layout: Layout, max_skip: Int) -> List<Step> {
   steps
 }
 
-// Routes that have used the same blocks and end in the same run have the same future, so only the
-// best of those is kept.
+data State { run: Run, rows_by_block: [Int; 4] }
+
+// Routes that are in the same state have the same future, so only the best of those is kept.
 fn cross_gap(routes: [Route], from: Thread, to: Thread, layout: Layout) -> List<Arrival> {
   spec gap = Gap { from, to, layout }
   claim every arrival in result { gap.explains(arrival, routes) }
   claim gap.continues_all(routes, result)
 
-  var best = Map<(Run, BlockSet), Arrival>()
+  var best = Map<State, Arrival>()
   for previous, before in routes {
     invariant gap.explains_all(best, routes)
     invariant gap.continues_all(routes[..previous], best.values())
@@ -178,10 +201,8 @@ fn cross_gap(routes: [Route], from: Thread, to: Thread, layout: Layout) -> List<
       invariant every done in Step.all[..tried] { gap.continues(before, done, best.values()) }
 
       route = before.across_gap(from, to, step, layout)
-      state = (route.run, route.used)
-      if best.get(state) is some(rival) and rival.route.merit.rank() >= route.merit.rank() {
-        continue
-      }
+      state = State { run: route.run, rows_by_block: route.merit.totals.rows_by_block }
+      if best.get(state) is some(rival) and rival.route.rank() >= route.rank() { continue }
 
       best[state] = Arrival { route, previous, step }
     }

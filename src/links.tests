@@ -42,26 +42,6 @@ test "a mapping is rejected only if no choice of added threads could save it" (
   for other in every_draft(anchors, layout) { expect found <= max(other.longest_skip(), max_skip) }
 }
 
-// The boldness of one repeat's worth of whole runs, weighted by how many blocks they use.
-fn boldness(draft: Draft) -> Int {
-  start = draft.rows.find_where(row => row != draft.rows[0]) else panic("there are two blocks")
-  rows = draft.rows[start..start + draft.layout.period()]
-  rows.chunks_by(row => row).sum(run => clarity.boldness(run.size)) * Set.of(rows).size.pow(2)
-}
-
-test "no other choice within the limit is bolder for its variety" (
-  letter_shafts: FewShafts,
-  max_skip: SmallLimit,
-) {
-  anchors = motif.anchors(letter_shafts)
-  motif_size = motif.linked_size(anchors)
-  layout = Layout { width: 4 * motif_size, motif_size }
-  found = boldness(Draft(layout, motif.link(anchors, choose(anchors, layout, max_skip))))
-  for other in every_draft(anchors, layout) {
-    if other.longest_skip() <= max_skip { expect boldness(other) <= found }
-  }
-}
-
 fn check_is_clearest(letter_shafts: [Shaft], max_skip: Int, spare: Size) {
   anchors = motif.anchors(letter_shafts)
   motif_size = motif.linked_size(anchors)

@@ -34,8 +34,8 @@ test "the report compares the mappings, and spells out the chosen one" with scen
 
       Column  1  2  3  4  5  6  7  8  9  10  11  12
       Letter  A  +  D  +  A  +  +  +  A  +   D   +
-      Shaft   1  2  1  4  1  4  3  4  1  4   1   2
-      Row     A  A  D  D  D  C  C  D  D  D   A   A
+      Shaft   1  4  1  2  1  2  3  2  1  2   1   4
+      Row     D  D  A  A  A  B  B  A  A  A   D   D
 
       The phrase is in columns 1-7, and then mirrored. A + marks an added thread.
       Thread columns 9-12, then 1-12, then 1-5: 21 threads.

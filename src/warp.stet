@@ -19,6 +19,9 @@ pub fn Layout.repeats(self) -> Int { (@width - 1) / @period() }
 // The threads before the first whole repeat.
 pub fn Layout.lead(self) -> Int { (@width - 1) % @period() / 2 }
 
+// The threads beyond the one that closes the last whole repeat.
+pub fn Layout.trail(self) -> Int { (@width - 1) % @period() - @lead() }
+
 // The threads beyond the one that closes the first whole repeat. There are at least `lead` of them.
 pub fn Layout.after_first_repeat(self) -> Int {
   claim result >= @lead() >= 0

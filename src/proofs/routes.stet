@@ -5,7 +5,7 @@ part of links
 spec data Tally { block: Block?, rows: Int, is_first: Bool, skip: Int }
 
 spec fn Route.tally(self) -> Tally {
-  Tally { block: @run.block, rows: @run.rows, is_first: @run.is_first, skip: @merit.skip }
+  Tally { block: @run.block, rows: @run.rows, is_first: @run.is_first(), skip: @merit.skip }
 }
 
 spec fn Tally.final_skip(self) -> Int { max(@skip, 2 * @rows + 1) }

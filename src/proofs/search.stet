@@ -41,8 +41,10 @@ spec fn Gap.explains(self, arrival: Arrival, routes: [Route]) -> Bool {
     and arrival.route.tally() == before.tally().across_gap(@from, @to, arrival.step, @layout)
 }
 
-spec fn Gap.explains_all(self, best: Map<(Run, BlockSet), Arrival>, routes: [Route]) -> Bool {
-  every state, arrival in best { arrival.route.run == state.0 and @explains(arrival, routes) }
+spec fn Gap.explains_all(self, best: Map<State, Arrival>, routes: [Route]) -> Bool {
+  every state, arrival in best {
+    arrival.route.run == state.run and @explains(arrival, routes)
+  }
 }
 
 // Some arrival is as good as this route would be after this step.
