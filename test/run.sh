@@ -38,3 +38,7 @@ rm gifts/jo/cloth.svg
 mkdir -p gifts/jo/cloth.svg/in-the-way
 expect_exit 3 "$PROGRAM" Ada --width 40 --out gifts/jo
 expect_text gifts/jo/draft.svg 'Jo: the draft'
+
+# This is "José Müller" from a file or a terminal that uses Latin-1.
+expect_exit 2 "$PROGRAM" "$(printf 'Jos\351 M\374ller')" --width 99
+expect_text err "isn't UTF-8"
