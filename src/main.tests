@@ -12,6 +12,19 @@ test "a phrase with nothing to weave is refused" with scenarios {
   })
 }
 
+type HighByte = u8 where it >= 128
+
+test "a phrase with a byte that can't be read is refused, wherever it is" (byte: HighByte)
+    with scenarios {
+  (before, after) = each(("", "Ada"), ("Zoë", "Юля"), ("Ada ", ""), ("", ""))
+  typed = "{before}{system.decode_file_name([byte])}{after}"
+  with_tool(() => {
+    result = run_command("{shlex.quote(typed)} -w 99")
+    expect result.exit_code == 2 and result.stderr.contains("isn't UTF-8")
+    expect pictures() == (none, none)
+  })
+}
+
 test "a missing or impossible number is refused" with scenarios {
   options = each("", "-w 0", "-w -5", "-w wide", "-w 99 -s 0", "-w 99999999999999999999")
   with_tool(() => { expect run_command("Ada {options}").exit_code == 2 })
