@@ -19,6 +19,7 @@
 
 ## Other rules
 - Spaces, punctuation and symbols get no thread, and a phrase with nothing else is refused.
+- A phrase that isn't UTF-8 is refused.
 - Case is ignored, and a letter with an accent goes with its plain one. Digits go with A to J. Any other letter, such as Ø or Я, takes a place in the alphabet by its Unicode number.
 - One thread is added between two letters that are both on odd shafts or both on even ones. Its shaft is chosen first to keep to the skip limit, and then for the highest score across the whole cloth. So it can change with the width.
 - If a mapping puts every letter on one shaft, or on two neighboring ones, two threads are added after the last letter, to tie the pattern yarn down.

@@ -10,9 +10,12 @@ import ./report
 
 type Threads = Int where it >= 1
 
+// A byte that can't be read may stand for a letter, which would be left out of the cloth.
+type Readable = Text where system.raw_name_bytes(it).utf8() is not none, "isn't UTF-8"
+
 // Hides a phrase in an overshot weave.
 data Options {
-  phrase: Text,           // the name or words to hide
+  phrase: Readable,       // the name or words to hide
   width: Threads,         // how many warp threads wide the cloth is
   max_skip: Threads = 9,  // the most threads that the pattern yarn may skip
   out: cli.File?,         // where to save the pictures (coverlet by default)
