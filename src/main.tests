@@ -82,6 +82,12 @@ test "a picture that can't be saved is reported" with scenarios {
   })
 }
 
+test "the folder's name can't send commands to the terminal" with scenarios {
+  with_tool(() => {
+    expect run_command("Ada -w 21 -o 'Ada\u{1b}[2J'").stdout.ends_with(" in Ada\u{fffd}[2J\n")
+  })
+}
+
 data Spelling {
   typed: Text,
   written: Text,  // The letters that the draft should show.
