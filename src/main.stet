@@ -1,6 +1,7 @@
 // coverlet PHRASE --width THREADS [--max-skip THREADS] [--out FOLDER]
 import cli
 import io
+import printf
 import system
 import ./cloth_picture
 import ./compare { Limits }
@@ -53,7 +54,8 @@ fn run(options: Options) {
   folder: Path = if options.out is some(named) { named.path() } else { "coverlet" }
   save(folder, draft_picture.draw(words, design), cloth_picture.draw(words, design.draft))
   io.write_stdout("{comparison}\n{report.instructions(words, design)}")
-  io.write_stdout("\nSaved draft.svg and cloth.svg in {folder}\n")
+  shown_folder = printf.replace_control_chars("{folder}")
+  io.write_stdout("\nSaved draft.svg and cloth.svg in {shown_folder}\n")
 }
 
 fn report_error(exit_code: u8, message: Str) -> u8 {
