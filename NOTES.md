@@ -27,5 +27,5 @@
 - Whole repeats are centered, and the pattern carries on to each edge. No border or selvedge threads are added.
 - A mapping is also rejected if the width can't hold its phrase and mirror image.
 - Of mappings with the same score, the first in the printed list wins.
-- The draft reads from left to right and from top to bottom, and its tie-up shows the shafts that rise.
+- The draft reads from left to right and from top to bottom, and its tie-up shows the shafts that rise. That goes for Hebrew and Arabic too, so the printed tables have an invisible left-to-right mark after each of their letters.
 - A run replaces the pictures in its folder, unless every mapping was rejected. It never leaves a draft beside another run's cloth.

@@ -8,12 +8,12 @@ fn after(text: Str, marker: Str) -> Str {
   text.cut_text(marker).1 else panic("the marker is there")
 }
 
-// The cells of every table row that has this heading.
+// The cells of every table row that has this heading. A weaver can't see a direction mark.
 pub fn cells(report: Str, heading: Str) -> List<Text> {
   var found = List<Text>()
   for line in report.lines() {
     rest = line.strip_prefix("{heading}  ") else continue
-    for word in rest.words() { found.push(word) }
+    for word in rest.words() { found.push(word.trim_suffix("\u{200e}")) }
   }
 
   found
