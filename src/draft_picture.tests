@@ -180,3 +180,13 @@ test "every mark is on the page, and each note is below all that comes before it
 test "a phrase can't add markup" {
   expect words_in(drawn("<b>Ann & Jo").0, ["title"]) == ["&lt;b&gt;Ann &amp; Jo"]
 }
+
+fn room_for_title(picture: Str) -> Int {
+  weaver.attribute(elements(picture, ["paper"])[0], "width")
+    - weaver.attribute(elements(picture, ["title"])[0], "x")
+}
+
+// An em dash is as wide as the font's size.
+test "a title with a long ornament isn't cut off" {
+  expect room_for_title(drawn("{"—".repeat(26)} Emma").0) > 26 * 28
+}
