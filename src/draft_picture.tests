@@ -190,3 +190,10 @@ fn room_for_title(picture: Str) -> Int {
 test "a title with a long ornament isn't cut off" {
   expect room_for_title(drawn("{"—".repeat(26)} Emma").0) > 26 * 28
 }
+
+test "the page has an em for each character of the title, however few are woven" (count: u8) {
+  typed = "{each("Emma", "Elizabeth Atwater")}{each("~", "♥", " —").repeat(count)}"
+  (picture, _) = drawn(typed)
+  expect picture.contains(".title \{ font: 28px")
+  expect room_for_title(picture) >= 28 * typed.char_count()
+}
