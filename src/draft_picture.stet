@@ -13,6 +13,7 @@ import ./wording
 const cell = 16
 const margin = 3 * cell
 const line_height = 20
+const title_em = 28           // The size of the title's font. Few characters are wider than this.
 const least_page_width = 760  // This leaves room for the notes.
 const threading_top = 8 * cell
 const drawdown_top = threading_top + 5 * cell
@@ -47,7 +48,8 @@ pub fn draw(phrase: Phrase, design: Design) -> Text {
   treadles_left = margin + side + cell
   notes_top = drawdown_top + side + 2 * cell
   lines = notes(design)
-  width = max(treadles_left + 4 * cell + margin, least_page_width)
+  title_right = margin + phrase.text.char_count() * title_em
+  width = max(max(treadles_left + 4 * cell, title_right) + margin, least_page_width)
   height = notes_top + lines.size * line_height + cell
 
   var parts: List<Html> = [
