@@ -22,6 +22,11 @@ type FewShafts = List<Shaft> where 1 <= it.size <= 8
 type SmallLimit = Int where 1 <= it <= 12
 type Spare = Int where 0 <= it <= 40
 
+fn layout_for(anchors: [Thread], spare: Size) -> Layout {
+  motif_size = motif.linked_size(anchors)
+  Layout { width: warp.least_width(motif_size) + spare, motif_size }
+}
+
 fn every_draft(anchors: [Thread], layout: Layout) -> List<Draft> {
   gaps = anchors.size - 1
   List.filled_by(1 << gaps, bits => {
@@ -36,16 +41,14 @@ test "a mapping is rejected only if no choice of added threads could save it" (
   spare: Spare,
 ) {
   anchors = motif.anchors(letter_shafts)
-  motif_size = motif.linked_size(anchors)
-  layout = Layout { width: warp.least_width(motif_size) + spare, motif_size }
+  layout = layout_for(anchors, spare)
   found = Draft(layout, motif.link(anchors, choose(anchors, layout, max_skip))).longest_skip()
   for other in every_draft(anchors, layout) { expect found <= max(other.longest_skip(), max_skip) }
 }
 
 fn check_is_clearest(letter_shafts: [Shaft], max_skip: Int, spare: Size) {
   anchors = motif.anchors(letter_shafts)
-  motif_size = motif.linked_size(anchors)
-  layout = Layout { width: warp.least_width(motif_size) + spare, motif_size }
+  layout = layout_for(anchors, spare)
   found = clarity.of(Draft(layout, motif.link(anchors, choose(anchors, layout, max_skip))).rows)
   for other in every_draft(anchors, layout) {
     if other.longest_skip() <= max_skip { expect clarity.of(other.rows) <= found }
@@ -64,6 +67,23 @@ test "no other choice within the limit weaves a clearer cloth" (
 
 test "nor does one for twelve letters that all need links" {
   check_is_clearest([1, 1, 3, 1, 3, 3, 3, 1, 1, 1, 3, 1], each(5, 9), each(0, 67))
+}
+
+test "the search measures any route as its cloth would be measured" (
+  letter_shafts: FewShafts,
+  choices: [Step; 8],
+  spare: WideSpare,
+) {
+  anchors = motif.anchors(letter_shafts)
+  layout = layout_for(anchors, spare)
+  steps = choices[..anchors.size - 1]
+  var route = Route.start(0)
+  for at, step in steps {
+    route = route.across_gap(anchors[at], anchors[at + 1], step, layout)
+  }
+
+  woven = Draft(layout, motif.link(anchors, steps))
+  expect route.final_rank(layout) == (-woven.longest_skip(), clarity.of(woven.rows))
 }
 
 // The search's time and memory are the number of gaps times the routes that it follows across each.

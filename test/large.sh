@@ -12,6 +12,7 @@ phrase=$(awk 'BEGIN { for (i = 0; i < 1000; i++) printf "The quick brown fox jum
 "$PROGRAM" "$phrase" --width 200001 > out
 expect_count coverlet/draft.svg "class='letter'" 35000
 expect_count coverlet/cloth.svg '<use ' 200000
+expect_count out 'clarity 9[0-9].*<- chosen' 1
 
 # One letter over and over gives the most ways of adding threads.
 phrase=$(awk 'BEGIN { for (i = 0; i < 500; i++) printf "A" }')
