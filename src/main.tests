@@ -59,6 +59,15 @@ test "the report compares the mappings, and spells out the chosen one" with scen
   })
 }
 
+// The first mapping puts A and B in one block, so the yarn has to skip them all.
+test "the skip limit is 9 unless another is given" with scenarios {
+  (name, verdict) =
+    each(("CBABABABABC", "longest skip 9"), ("CBABABABABAD", "rejected: skips 10 threads"))
+  with_tool(() => {
+    expect run_command("{name} -w 99").stdout.lines()[0].contains(verdict)
+  })
+}
+
 test "if every mapping is rejected, the weaver is told what to change" with scenarios {
   (options, verdict, advice) = each(
     ("-w 21 -s 2", "skips 3 threads", "Try --max-skip 3, or reword the phrase"),
