@@ -62,6 +62,13 @@ test "the drawdown is what the threading, the tie-up and the printed rows weave"
   expect weaver.look_at(picture, "grid", cell) == woven
 }
 
+test "each row of the drawdown is level with the mark for its treadle" {
+  (picture, _) = drawn(each(phrases))
+  placed = picture.lines().filter(line => line.starts_with("<use "))
+  expect placed.map(line => weaver.attribute(line, "y"))
+    == marks(picture, ["row"]).map(((_, row)) => row * cell)
+}
+
 // Each number, with the column and row of its cell.
 fn numbers(picture: Str) -> List<(Text, Int, Int)> {
   words = words_in(picture, ["number"])

@@ -138,6 +138,7 @@ fn check_by_weaving(name: Spelling, width: Int, max_skip: Int) {
   picture = read_file("woven/cloth.svg") else panic("it was saved")
   expect weaver.look_at(picture) == cloth
   expect weaver.look_at_tabby(picture) == tabby
+  weaver.check_is_in_view(picture)
 }
 
 fn check_letters(name: Spelling, report: Str) {

@@ -86,6 +86,8 @@ pub fn look_at(picture: Str, class: Str = "ground", cell: Int = 6) -> List<Text>
     id = after(line, "#").cut('\'').0
     var row: List<Str> = List.filled(attribute(ground, "width") / cell, "|")
     for skip in after(picture, "<g id='{id}'>\n").cut_text("</g>").0.lines() {
+      expect attribute(skip, "height") == cell
+
       from = attribute(skip, "x") / cell
       for thread in from..from + attribute(skip, "width") / cell { row[thread] = "-" }
     }
@@ -94,6 +96,19 @@ pub fn look_at(picture: Str, class: Str = "ground", cell: Int = 6) -> List<Text>
   }
 
   rows
+}
+
+// Every row of the cloth lies on its ground, and all of the ground is on the page.
+pub fn check_is_in_view(picture: Str, cell: Int = 6) {
+  page = after(picture, `viewBox="0 0 `).cut('"').0.words().map(size => number(size))
+  ground = after(picture, "<rect class='ground'")
+  (left, top) = (attribute(ground, "x"), attribute(ground, "y"))
+  (right, bottom) = (left + attribute(ground, "width"), top + attribute(ground, "height"))
+  expect 0 <= left < right <= page[0] and 0 <= top < bottom <= page[1]
+
+  for line in picture.lines() {
+    if line.starts_with("<use ") { expect top <= attribute(line, "y") <= bottom - cell }
+  }
 }
 
 // Reads the cloth's ground into lines like those from `weave_tabby`. The ground is a repeated tile,
