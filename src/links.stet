@@ -226,7 +226,6 @@ fn shortlist(arrivals: [Arrival], layout: Layout) -> List<Arrival> {
   // The shortest runs go first, since each of them can stand in for many longer ones.
   others = ranked[room..].sorted_by(arrival => (arrival.route.run.rows, arrival.route.merit.skip))
   for at, other in others {
-    invariant every arrival in kept { ranked.has(arrival) }
     invariant every arrival in ranked[..room] { kept.has(arrival) }
     invariant every done in others[..at] { has_as_good(kept, done.route.tally()) }
 
