@@ -30,6 +30,12 @@ test "a missing or impossible number is refused" with scenarios {
   with_tool(() => { expect run_command("Ada {options}").exit_code == 2 })
 }
 
+test "the largest Int is refused as a width" with scenarios {
+  with_tool(() => {
+    expect run_command("Ada -w {Int.max_value()}").exit_code == 2
+  })
+}
+
 test "the report compares the mappings, and spells out the chosen one" with scenarios {
   with_tool(() => {
     result = run_command("Ada --width 21")
