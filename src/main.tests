@@ -36,6 +36,12 @@ test "the largest Int is refused as a width" with scenarios {
   })
 }
 
+type BeyondAnyList = Int where it > 1 << 56
+
+test "so is any width that no list could hold" (width: BeyondAnyList) with scenarios {
+  with_tool(() => { expect run_command("Ada -w {width}").exit_code == 2 })
+}
+
 test "the report compares the mappings, and spells out the chosen one" with scenarios {
   with_tool(() => {
     result = run_command("Ada --width 21")
