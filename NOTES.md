@@ -2,7 +2,7 @@
 
 ## Open questions about the spec
 - **What is a width measured in?** Here it's warp threads, and the cloth has exactly that many.
-- **Is there a widest cloth?** The spec gives no limit, so there is none. Memory grows by about 500 bytes a thread, so a width in the tens of millions can run out of it.
+- **Is there a widest cloth?** The spec gives no limit, so only a width that no list could hold, over 2^56, is refused. Memory grows by about 500 bytes a thread, so a width in the tens of millions can run out of it. A limit from the owner would turn that into a plain refusal.
 - **Can an even width be mirrored?** Not exactly, since its two middle threads would share a shaft. Alternation wins, and the right edge has one thread more than the left.
 - **Does a skip on the back count?** Here it does, since it snags just as one on the face does.
 - **What makes a pattern clear?** Here it's blocks of four threads or more, with all four blocks in even use. The score was tuned by eye.

@@ -10,6 +10,7 @@ import ./phrase
 import ./report
 
 type Threads = Int where it >= 1
+type Width = Size where it >= 1
 
 // A byte that can't be read may stand for a letter, which would be left out of the cloth.
 type Readable = Text where system.raw_name_bytes(it).utf8() is not none, "isn't UTF-8"
@@ -17,7 +18,7 @@ type Readable = Text where system.raw_name_bytes(it).utf8() is not none, "isn't 
 // Hides a phrase in an overshot weave.
 data Options {
   phrase: Readable,       // the name or words to hide
-  width: Threads,         // how many warp threads wide the cloth is
+  width: Width,           // how many warp threads wide the cloth is
   max_skip: Threads = 9,  // the most threads that the pattern yarn may skip
   out: cli.File?,         // where to save the pictures (coverlet by default)
 }

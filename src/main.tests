@@ -262,12 +262,12 @@ test "any mix of letters, digits, accents and punctuation can be traced in the c
 }
 
 type Name = List<phrase.Place> where 1 <= it.size <= 16
-type Width = Int where 1 <= it <= 120
+type SmallWidth = Int where 1 <= it <= 120
 type Limit = Int where 1 <= it <= 14
 
 test "a weaver who takes the command's advice gets sound cloth that matches the picture" (
   places: Name,
-  first_width: Width,
+  first_width: SmallWidth,
   first_limit: Limit,
 ) with scenarios {
   name = places.map(place => "{Char('A' + u8(place))}").join("")
