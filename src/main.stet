@@ -10,7 +10,7 @@ import ./phrase
 import ./report
 
 type Threads = Int where it >= 1
-type Width = Size where it >= 1
+type Width = Int where 1 <= it <= 1 << 56  // No list could hold more.
 
 // A byte that can't be read may stand for a letter, which would be left out of the cloth.
 type Readable = Text where system.raw_name_bytes(it).utf8() is not none, "isn't UTF-8"
