@@ -11,7 +11,7 @@ import ./warp { Layout }
 part proofs/routes, proofs/search
 
 // The search follows `route_budget / motif_size` routes at a time, or `least_room` if that's more.
-// So a name is searched in full, and a long phrase takes time in step with its length.
+// So a short phrase is searched in full, and a long one takes time in step with its length.
 const route_budget = 131_072
 const least_room = 4
 
