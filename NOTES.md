@@ -1,13 +1,7 @@
 # Notes
 
 ## Open questions about the spec
-- **What is a width measured in?** Here it's warp threads, and the cloth has exactly that many.
 - **Is there a widest cloth?** The spec gives no limit, so only a width that no list could hold, over 2^56, is refused. Memory grows by about 500 bytes a thread, so a width in the tens of millions can run out of it. A limit from the owner would turn that into a plain refusal.
-- **Can an even width be mirrored?** Not exactly, since its two middle threads would share a shaft. Alternation wins, and the right edge has one thread more than the left.
-- **Does a skip on the back count?** Here it does, since it snags just as one on the face does.
-- **What makes a pattern clear?** Here it's blocks of four threads or more, with all four blocks in even use. The score was tuned by eye.
-- **Must a long phrase get its very clearest threading?** Here it may not, since a full search takes far more time and memory. In trials, phrases of 30 letters never fell short, and those of 60 did by at most 1.1 points. README.md has an example.
-- **May extra threads be added to break up a long skip?** Here they aren't, and the mapping is rejected. That seldom rules out all of them, but it does for "Margaret Miller" at width 241 with a limit of 3.
 - **What counts as a letter?** Here it's what Unicode calls a letter or a decimal digit. So Ⅷ, ² and Ⓐ get no thread, the ligature ﬁ gets just one, and the apostrophe ʼ (U+02BC) gets one where ' gets none. They could be respelled in plain characters first.
 - **Should the key list digits and other alphabets?** Here it has only A to Z, and the rest are traced by their threads' labels. It could add those that the phrase uses.
 
@@ -24,6 +18,10 @@
 - Spaces, punctuation and symbols get no thread, and a phrase with nothing else is refused.
 - A phrase that isn't UTF-8 is refused.
 - Case is ignored, and a letter with an accent goes with its plain one. Digits go with A to J. Any other letter, such as Ø or Я, takes a place in the alphabet by its Unicode number. A Korean syllable goes with its first consonant.
+- A width is in warp threads. An even one can't be mirrored exactly, and has its extra thread on the right.
+- A skip on the back counts, just as one on the face does.
+- Clarity is a score that favors blocks of four threads or more, with all four blocks in even use. A phrase of over 12 letters may miss its very best threading.
+- No extra threads are added to break up a long skip. The mapping is rejected.
 - One thread is added between two letters that are both on odd shafts or both on even ones. Its shaft is chosen first to keep to the skip limit, and then for the highest score across the whole cloth. So it can change with the width.
 - If a mapping puts every letter on one shaft, or on two neighboring ones, two threads are added after the last letter, to tie the pattern yarn down.
 - A mirror turns on a single thread, which isn't doubled. So there's always a skip of at least 3.
