@@ -71,6 +71,24 @@ test "the report compares the mappings, and spells out the chosen one" with scen
   })
 }
 
+const reports = embed "golden/"
+
+fn check_report(arguments: Str, file: Str) {
+  (_, bytes) = reports.first_where(((name, _)) => name == file) else panic("it's in golden/")
+  expect run_command(arguments) == CommandResult { exit_code: 0, stdout: bytes.utf8_lossy() }
+}
+
+test "a pasted name is woven as it reads, and titled as it was typed" with scenarios {
+  (typed, file) =
+    each(("Griﬃn", "griffin.txt"), ("Henry Ⅷ", "henry.txt"), ("Ａｄａ OʼBrien™", "obrien.txt"))
+  with_tool(() => {
+    check_report("'{typed}' --width 121", file)
+    (some(draft), some(cloth)) = pictures() else panic("they were saved")
+    expect draft.contains("<title>{typed}: the draft<") and draft.contains(">{typed}</text>")
+    expect cloth.contains("<title>{typed}: the cloth<")
+  })
+}
+
 // The first mapping puts A and B in one block, so the yarn has to skip them all.
 test "the skip limit is 9 unless another is given" with scenarios {
   (name, verdict) =
