@@ -279,6 +279,31 @@ test "any mix of letters, digits, accents and punctuation can be traced in the c
   })
 }
 
+table Pasted   | typed: Str | plain: Str {
+  ligature     | "ﬃ"        | "ffi"
+  digraph      | "ǆ"        | "dž"
+  roman        | "Ⅷ"        | "VIII"
+  full_width   | "Ａ"       | "A"
+  script       | "𝓮"        | "e"
+  squared      | "²"        | "2"
+  circled      | "⑳"        | "20"
+  apostrophe   | "ʼ"        | "'"
+  loose_accent | "\u{301}"  | "\u{301}"
+  hebrew       | "ש"        | "ש"
+  trademark    | "™"        | "™"
+  space        | " "        | " "
+}
+
+type Pastes = List<Pasted> where it.size <= 6
+
+test "any pasted phrase gets the same answer as its plain spelling" (parts: Pastes) with scenarios {
+  typed = shlex.quote(parts.map(part => part.typed).join(""))
+  plain = shlex.quote(parts.map(part => part.plain).join(""))
+  with_tool(() => {
+    expect run_command("{typed} -w 99") == run_command("{plain} -w 99")
+  })
+}
+
 type Name = List<phrase.Place> where 1 <= it.size <= 16
 type SmallWidth = Int where 1 <= it <= 120
 type Limit = Int where 1 <= it <= 14

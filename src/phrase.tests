@@ -40,3 +40,28 @@ test "case makes no difference to any letter in Unicode" {
     }
   }
 }
+
+fn is_in(char: Char, categories: Str) -> Bool { categories.has(unicode.category(char).label[0]) }
+
+test "every character in Unicode gets the threads that it reads as" {
+  set_time_limit(120s)
+  alphabet = "ABCDEFGHIJKLMNOPQRSTUVWXYZ0123456789"
+  for code in 0..=0x10ffff {
+    char = Char.of(u32(code)) else continue
+    if unicode.category(char) is :unassigned | :private_use { continue }
+
+    typed = "{char}"
+    form = unicode.nfkc(typed)
+    bare = unicode.nfd(form).upper_ascii().char_list().filter(part => not is_in(part, "M"))
+    found = bare.filter_map(part => alphabet.char_list().find(part))
+    if is_in(char, "LN") and 0 < found.size == bare.size {
+      labels = form.char_list().map(part => "{unicode.upper_char(part)}").join(" ")
+      expect (char, texts(typed), places(typed)) == (char, labels, found.map(at => at % 26))
+    } else if (is_in(char, "L") or unicode.is_digit(char)) and char != 'ʼ' {
+      label = unicode.nfc(typed).char_list().map(part => "{unicode.upper_char(part)}").join("")
+      expect (char, texts(typed)) == (char, label)
+    } else {
+      expect (char, parse(typed)) == (char, none)
+    }
+  }
+}
