@@ -2,7 +2,6 @@
 
 ## Open questions about the spec
 - **Is there a widest cloth?** The spec gives no limit, so only a width that no list could hold, over 2^56, is refused. Memory grows by about 500 bytes a thread, so a width in the tens of millions can run out of it. A limit from the owner would turn that into a plain refusal.
-- **What counts as a letter?** Here it's what Unicode calls a letter or a decimal digit. So Ⅷ, ² and Ⓐ get no thread, the ligature ﬁ gets just one, and the apostrophe ʼ (U+02BC) gets one where ' gets none. They could be respelled in plain characters first.
 - **Should the key list digits and other alphabets?** Here it has only A to Z, and the rest are traced by their threads' labels. It could add those that the phrase uses.
 
 ## Rules that must always hold
@@ -13,9 +12,12 @@
 5. The order of the rows follows from the threading.
 6. I get the clearest mapping that wasn't rejected, and I'm refused only if they all were.
 7. If I weave what the draft says, I get the cloth in the picture.
+8. A phrase with characters such as ﬃ, Ⅷ or Ａ gives the same printed text, threading and rows as its plain spelling.
 
 ## Other rules
 - Spaces, punctuation and symbols get no thread, and a phrase with nothing else is refused.
+- A letter or numeral whose Unicode compatibility form has only A to Z and 0 to 9, in either case and with or without accents, is woven and labeled as that form: ﬃ as FFI, Ⅷ as VIII, Ａ as A and ² as 2. Nothing else is respelled, so ™, Ⓐ and ½ get no thread, and ß, Ø and the ʻokina (U+02BB) get one. The apostrophe ʼ (U+02BC) gets none.
+- The pictures' titles keep the phrase as it was typed.
 - A phrase that isn't UTF-8 is refused.
 - Case is ignored, and a letter with an accent goes with its plain one. Digits go with A to J. Any other letter, such as Ø or Я, takes a place in the alphabet by its Unicode number. A Korean syllable goes with its first consonant.
 - A width is in warp threads. An even one can't be mirrored exactly, and has its extra thread on the right.

@@ -13,6 +13,8 @@ Build it with `stet build`, and then:
 | `-s`, `--max-skip` | The most threads that the pattern yarn may skip. It's 9 by default. |
 | `-o`, `--out` | The folder for the pictures. It's `coverlet` by default. |
 
+A pasted name is woven as it reads: "Griﬃn Ⅷ" gives the same cloth as "Griffin VIII".
+
 It prints how each mapping did and how to weave the winner, and saves two pictures:
 - **draft.svg** is one repeat, with its threading, tie-up, rows and drawdown, and directions for the full width. Each letter stands above its thread. Added threads are hollow, red and marked `+`.
 - **cloth.svg** is a square of the finished cloth, in indigo on cream.
@@ -41,7 +43,7 @@ Every mapping is tried, and each one that's accepted gets the score of its own d
 Each mapping gets the shafts for its linking threads that score highest within your limit. Up to 12 letters, the search has room for every choice. A longer phrase may have too many, and then it follows the most promising, so it can fall a little short. "The quick brown fox jumps over the lazy dog, and runs home to the old coverlet" at width 401 gets 87.0%, where 87.1% is possible. That never causes a rejection.
 
 ## What's only tested
-- Reading your options, finding the letters in what you typed, and the mappings' tables. That case is ignored is tried on every letter in Unicode.
+- Reading your options, finding the letters in what you typed, and the mappings' tables. That case is ignored is tried on every letter in Unicode, and which threads a character gets on every character. Pasted phrases are compared with their plain spellings.
 - The score's formula, against a model in whole numbers. That a higher score looks clearer was only judged by eye.
 - That the search finds each mapping's clearest threading. This is compared with weaving every choice, on short phrases.
 - That its time and memory keep in step with the phrase's length.

@@ -17,7 +17,7 @@ pub data Phrase {
 // Returns none if there's no letter or digit to weave.
 pub fn parse(typed: Str) -> Phrase? {
   text = one_line(unicode.nfc(typed))
-  letters = unicode.graphemes(text).filter_map(grapheme => to_letter(grapheme))
+  letters = unicode.graphemes(plain_spelling(text)).filter_map(grapheme => to_letter(grapheme))
   if letters.is_empty() { return none }
   Phrase { text, letters }
 }
@@ -30,6 +30,29 @@ fn one_line(typed: Str) -> Text {
   }
 
   unicode.words(text).join(" ")
+}
+
+fn plain_spelling(text: Str) -> Text {
+  var plain = ""
+  for char in text.chars {
+    if plain_form(char) is some(form) { plain.add(form) } else { plain.push_char(char) }
+  }
+
+  // An accent that couldn't join Ａ or ﬁ can now join A or i.
+  unicode.nfc(plain)
+}
+
+// What a character such as ﬃ, Ⅷ or Ａ stands for, or none if it's to stay as it is.
+fn plain_form(char: Char) -> Text? {
+  if char == '\u{2bc}' { return "'" }  // Unicode calls this apostrophe a letter.
+
+  is_numeral = unicode.category(char) is :decimal_number | :letter_number | :other_number
+  if not unicode.is_letter(char) and not is_numeral { return none }
+
+  form = unicode.nfkd("{char}")
+  unaccented = form.char_list().filter(part => unicode.category(part) != :nonspacing_mark)
+  is_plain = unaccented.all(part => part is 'A'..='Z' | 'a'..='z' | '0'..='9')
+  if is_plain and not unaccented.is_empty() { form } else { none }
 }
 
 fn to_letter(grapheme: Str) -> Letter? {

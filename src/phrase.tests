@@ -18,6 +18,11 @@ test "digits and other alphabets are woven too" {
   expect places("абв") == [13, 14, 15]
 }
 
+test "only a letter or numeral that stands for A to Z or 0 to 9 is respelled" {
+  expect texts("ﬃ Ⅷ Ａ𝓐 ² ǆ ﬁ\u{301}") == "F F I V I I I A A 2 D Ž F Í"
+  expect texts("™ Ⓐ ½ ⑴ \u{2bc} ß Ø \u{2bb} ŀ 𝛀") == "ß Ø \u{2bb} Ŀ 𝛀"
+}
+
 test "a phrase needs a letter" { expect parse(each("", "  ", "?! ♥", "\u{308}")) is none }
 
 test "the phrase is shown on one line, with no control characters" {
