@@ -89,6 +89,15 @@ test "a pasted name is woven as it reads, and titled as it was typed" with scena
   })
 }
 
+test "the key lists the phrase's digits and its letters beyond A to Z" with scenarios {
+  (arguments, file) = each(
+    ("'Margaret Ann 1952' --width 241", "margaret.txt"),
+    ("'Zoë Søren Noël 2002' --width 241", "zoe.txt"),
+    ("Hawaiʻi --width 121", "hawaii.txt"),
+  )
+  with_tool(() => check_report(arguments, file))
+}
+
 // The first mapping puts A and B in one block, so the yarn has to skip them all.
 test "the skip limit is 9 unless another is given" with scenarios {
   (name, verdict) =
