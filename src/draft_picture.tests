@@ -147,6 +147,39 @@ test "the notes are the printed directions, the chosen mapping and its key" {
   expect words_in(picture, ["note"]) == directions + legend + key
 }
 
+// Both keys have each of A to Z and each label once, and every label is on its thread's shaft.
+fn check_key(typed: Str) {
+  (picture, printed) = drawn(typed)
+  labels = weaver.cells(printed, "Letter")
+  shafts = weaver.cells(printed, "Shaft")
+  alphabet = "ABCDEFGHIJKLMNOPQRSTUVWXYZ".char_list().map(char => "{char}")
+  for sheet in [printed, words_in(picture, ["note"]).join("\n")] {
+    var listed = List<Text>()
+    for shaft in 1..=4 {
+      entries = weaver.key(sheet, shaft).split(' ').map(word => "{word.trim_suffix("\u{200e}")}")
+      plain = entries[0].char_list().map(char => "{char}")
+      var others = List<Text>()
+      for at, label in labels {
+        if shafts[at] != "{shaft}" or label == "+" { continue }
+        if alphabet.has(label) { expect plain.has(label) } else { others.push_unique(label) }
+      }
+
+      expect entries[1..] == others
+      listed += plain
+    }
+
+    expect listed.sorted() == alphabet
+  }
+}
+
+const characters: List<Char> = "aEzëËéøßẞıяЯ花שר٣ʻ019²ǆ+ ".char_list()
+
+type Picks = List<u8> where it.size <= 16
+
+test "the key decodes every thread of any phrase, in print and on the sheet" (picks: Picks) {
+  check_key(picks.map(pick => "{characters[Int(pick) % characters.size]}").join("") + "n")
+}
+
 test "a weaver who has only this sheet gets the printed cloth" {
   width = each(99, 100, 241)
   (picture, printed) = drawn(each(phrases), width)
