@@ -2,7 +2,6 @@
 
 ## Open questions about the spec
 - **Is there a widest cloth?** The spec gives no limit, so only a width that no list could hold, over 2^56, is refused. Memory grows by about 500 bytes a thread, so a width in the tens of millions can run out of it. A limit from the owner would turn that into a plain refusal.
-- **Should the key list digits and other alphabets?** Here it has only A to Z, and the rest are traced by their threads' labels. It could add those that the phrase uses.
 
 ## Rules that must always hold
 1. Odd and even shafts alternate across my whole warp, at mirrors and repeats too.
@@ -13,6 +12,7 @@
 6. I get the clearest mapping that wasn't rejected, and I'm refused only if they all were.
 7. If I weave what the draft says, I get the cloth in the picture.
 8. A phrase with characters such as ﬃ, Ⅷ or Ａ gives the same printed text, threading and rows as its plain spelling.
+9. Every letter or digit that has a thread is in the key exactly once, on that thread's shaft, both in print and in draft.svg.
 
 ## Other rules
 - Spaces, punctuation and symbols get no thread, and a phrase with nothing else is refused.
@@ -30,5 +30,6 @@
 - Whole repeats are centered, and the pattern carries on to each edge. No border or selvedge threads are added.
 - A mapping is also rejected if the width can't hold its phrase and mirror image.
 - Of mappings with the same score, the first in the printed list wins.
-- The draft reads from left to right and from top to bottom, and its tie-up shows the shafts that rise. That goes for Hebrew and Arabic too, so the printed tables have an invisible left-to-right mark after each of their letters.
+- After its letters from A to Z, each line of the key has the phrase's other letters and digits on that shaft, accented ones included. Each is written as its thread is labeled, after one space, in order of first use. draft.svg has the same key, whole and within its page.
+- The draft reads from left to right and from top to bottom, and its tie-up shows the shafts that rise. That goes for Hebrew and Arabic too, so the printed tables and both keys have an invisible left-to-right mark after each of their letters.
 - A run replaces the pictures in its folder, unless every mapping was rejected. It never leaves a draft beside another run's cloth.

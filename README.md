@@ -19,6 +19,8 @@ It prints how each mapping did and how to weave the winner, and saves two pictur
 - **draft.svg** is one repeat, with its threading, tie-up, rows and drawdown, and directions for the full width. Each letter stands above its thread. Added threads are hollow, red and marked `+`.
 - **cloth.svg** is a square of the finished cloth, in indigo on cream.
 
+The key, in print and in draft.svg, gives each shaft's letters from A to Z, and then the phrase's other letters and digits: `Shaft 3: BCFHOX 1 5 2`.
+
 It exits with 1 if every mapping was rejected, and says what width or limit to try. It exits with 2 for a bad command line, with 3 if it couldn't write its output, and with 102 if it couldn't get the memory for a huge width.
 
 ## What's proved
@@ -49,4 +51,5 @@ Each mapping gets the shafts for its linking threads that score highest within y
 - That its time and memory keep in step with the phrase's length.
 - The printed text and cloth.svg. A simulated weaver follows the directions, tabby rows included, and has to get sound cloth that matches the picture. Its phrases have spaces, punctuation, digits, accents and other alphabets. Letters that are read from right to left are marked so as to stay in their columns, but a terminal may ignore the marks, so go by draft.svg.
 - draft.svg. Its threading, tie-up, rows, drawdown, directions, key, numbers and shaded mirrors are read back, and the sheet alone has to weave the printed cloth. The tests read both pictures' markup, so nothing checks their colors or that the text fits in your fonts.
+- That both keys have every thread's letter or digit once, on its shaft.
 - Saving. A draft is never left beside another run's cloth when two runs overlap, or when one is killed, loses power or meets a failing disk.

@@ -47,7 +47,7 @@ pub fn draw(phrase: Phrase, design: Design) -> Text {
   side = draft.layout.period() * cell
   treadles_left = margin + side + cell
   notes_top = drawdown_top + side + 2 * cell
-  lines = notes(design)
+  lines = notes(phrase, design)
   title_right = margin + phrase.text.char_count() * title_em
   width = max(max(treadles_left + 4 * cell, title_right) + margin, least_page_width)
   height = notes_top + lines.size * line_height + cell
@@ -68,13 +68,15 @@ pub fn draw(phrase: Phrase, design: Design) -> Text {
   svg.document("{phrase.text}: the draft", width, height, parts)
 }
 
-fn notes(design: Design) -> List<Text> {
+// A long key needs no room of its own. Threads on one shaft are never side by side, and they're
+// mirrored, so the threading is already about four cells wide for each entry on a line.
+fn notes(phrase: Phrase, design: Design) -> List<Text> {
   legend: List<Text> = [
     "The tie-up, at the top right, marks the shafts to lift. The mirrors are shaded.",
     "",
     "Mapping: {design.mapping.name()}",
   ]
-  wording.directions(design.draft) + legend + wording.key(design.mapping)
+  wording.directions(design.draft) + legend + wording.key(design.mapping, phrase)
 }
 
 fn threading(phrase: Phrase, draft: Draft) -> List<Html> {

@@ -237,3 +237,18 @@ test "the page has an em for each character of the title, however few are woven"
   expect picture.contains(".title \{ font: 28px")
   expect room_for_title(picture) >= 28 * typed.char_count()
 }
+
+// These letters all take one place in the alphabet, so every mapping puts them on one line.
+test "the page has an em for each character of the key" {
+  count = each(1, 24, 40)
+  typed = List.filled_by(count, at => "{Char.of(u32(0x4e00 + 26 * at)) else panic("it's Chinese")}")
+  check_key(typed.join(""))
+
+  (picture, _) = drawn(typed.join(""))
+  page_width = weaver.attribute(elements(picture, ["paper"])[0], "width")
+  left = weaver.attribute(elements(picture, ["note"])[0], "x")
+  expect picture.contains(".note \{ font-size: 13px")
+  for line in words_in(picture, ["note"]).last_items(4) {
+    expect left + 13 * line.char_count() <= page_width
+  }
+}

@@ -22,6 +22,19 @@ pub fn parse(typed: Str) -> Phrase? {
   Phrase { text, letters }
 }
 
+// The digits, and the letters other than A to Z. Each is there once, in order of first use.
+pub fn Phrase.beyond_a_to_z(self) -> List<Letter> {
+  var seen = Set.of(List.filled_by(26, place => "{Char('A' + u8(place))}"))
+  var others = List<Letter>()
+  for letter in @letters {
+    if seen.has(letter.text) { continue }
+    seen.add(letter.text)
+    others.push(letter)
+  }
+
+  others
+}
+
 fn one_line(typed: Str) -> Text {
   var text = ""
   for char in typed.chars {

@@ -40,7 +40,7 @@ pub fn advice(trials: [Trial]) -> Text {
 
 // The chosen draft, with all that's needed to weave it.
 pub fn instructions(phrase: Phrase, design: Design) -> Text {
-  key = wording.key(design.mapping).join("\n")
+  key = wording.key(design.mapping, phrase).join("\n")
   tables = repeat_tables(phrase, design).join("\n")
   directions = wording.directions(design.draft).join("\n")
   "{key}\n\n{tables}\n{directions}\n{tie_up()}\n"
@@ -68,32 +68,10 @@ fn repeat_tables(phrase: Phrase, design: Design) -> List<Text> {
       headed("Shaft", threads[from..to].map(thread => "{thread.shaft}")),
       headed("Row", rows[from..to].map(row => row.label())),
     ]
-    tables.push(left_to_right(unicode.format_table(lines, [])))
+    tables.push(wording.left_to_right(unicode.format_table(lines, [])))
   }
 
   tables
 }
 
 fn headed(heading: Text, cells: List<Text>) -> List<Text> { [heading] + cells }
-
-// Hebrew or Arabic would turn its line around, and stand above the wrong shafts. An invisible mark
-// after each letter keeps it in its column.
-fn left_to_right(text: Str) -> Text {
-  var marked = ""
-  for grapheme in unicode.graphemes(text) {
-    marked.add(grapheme)
-    if grapheme.char_list().any(char => is_right_to_left(char)) { marked.add("\u{200e}") }
-  }
-
-  marked
-}
-
-// Unicode keeps these ranges for scripts that are read from right to left.
-table is_right_to_left(char: Char) -> Bool {
-  '\u{590}'..='\u{8ff}'     => true
-  '\u{fb1d}'..='\u{fdff}'   => true
-  '\u{fe70}'..='\u{fefe}'   => true
-  '\u{10800}'..='\u{10fff}' => true
-  '\u{1e800}'..='\u{1efff}' => true
-  else                      => false
-}

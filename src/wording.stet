@@ -1,4 +1,5 @@
 // What a draft says to the weaver, in words that the report and the pictures share.
+import unicode
 import ./draft { Draft }
 import ./loom
 import ./mapping { Mapping }
@@ -12,8 +13,17 @@ pub fn label(thread: Thread, phrase: Phrase) -> Text {
   if thread.letter is some(at) { phrase.letters[at].text } else { added_mark }
 }
 
-pub fn key(mapping: Mapping) -> List<Text> {
-  loom.shafts.map(shaft => "Shaft {shaft}: {mapping.letters_on(shaft)}")
+// A line for each shaft, with its letters from A to Z, and then the phrase's others.
+pub fn key(mapping: Mapping, phrase: Phrase) -> List<Text> {
+  others = phrase.beyond_a_to_z()
+  loom.shafts.map(shaft => {
+    var line = "Shaft {shaft}: {mapping.letters_on(shaft)}"
+    for letter in others {
+      if mapping.shaft(letter.place) == shaft { line.add(" {letter.text}") }
+    }
+
+    left_to_right(line)
+  })
 }
 
 // How to get the whole cloth from the one repeat that's written out.
@@ -43,4 +53,26 @@ fn sequence(layout: Layout, total: Size) -> Text {
 
 fn span(first: Int, last: Int) -> Text {
   if first == last { "{first}" } else { "{first}-{last}" }
+}
+
+// Hebrew or Arabic would turn its line around, and stand above the wrong shafts. An invisible mark
+// after each letter keeps it in its place.
+pub fn left_to_right(text: Str) -> Text {
+  var marked = ""
+  for grapheme in unicode.graphemes(text) {
+    marked.add(grapheme)
+    if grapheme.char_list().any(char => is_right_to_left(char)) { marked.add("\u{200e}") }
+  }
+
+  marked
+}
+
+// Unicode keeps these ranges for scripts that are read from right to left.
+table is_right_to_left(char: Char) -> Bool {
+  '\u{590}'..='\u{8ff}'     => true
+  '\u{fb1d}'..='\u{fdff}'   => true
+  '\u{fe70}'..='\u{fefe}'   => true
+  '\u{10800}'..='\u{10fff}' => true
+  '\u{1e800}'..='\u{1efff}' => true
+  else                      => false
 }
