@@ -30,6 +30,6 @@
 - Whole repeats are centered, and the pattern carries on to each edge. No border or selvedge threads are added.
 - A mapping is also rejected if the width can't hold its phrase and mirror image.
 - Of mappings with the same score, the first in the printed list wins.
-- After its letters from A to Z, each line of the key has the phrase's other letters and digits on that shaft, accented ones included. Each is written as its thread is labeled, after one space, in order of first use. draft.svg has the same key, whole and within its page.
+- After its letters from A to Z, each line of the key has the phrase's other letters and digits on that shaft, accented ones included. Each is written as its thread is labeled, after one space, in order of first use. Labels that differ only invisibly, as by the non-joiner in a Persian name, count as one letter. draft.svg has the same key, whole and within its page.
 - The draft reads from left to right and from top to bottom, and its tie-up shows the shafts that rise. That goes for Hebrew and Arabic too, so the printed tables and both keys have an invisible left-to-right mark after each of their letters.
 - A run replaces the pictures in its folder, unless every mapping was rejected. It never leaves a draft beside another run's cloth.

@@ -27,12 +27,23 @@ pub fn Phrase.beyond_a_to_z(self) -> List<Letter> {
   var seen = Set.of(List.filled_by(26, place => "{Char('A' + u8(place))}"))
   var others = List<Letter>()
   for letter in @letters {
-    if seen.has(letter.text) { continue }
-    seen.add(letter.text)
+    look = as_seen(letter.text)
+    if seen.has(look) { continue }
+    seen.add(look)
     others.push(letter)
   }
 
   others
+}
+
+// An invisible joiner, or an accent that's encoded another way, doesn't make a different letter.
+fn as_seen(label: Str) -> Text {
+  var visible = ""
+  for char in label.chars {
+    if unicode.is_letter(char) or not unicode.is_default_ignorable(char) { visible.push_char(char) }
+  }
+
+  unicode.nfc(visible)
 }
 
 fn one_line(typed: Str) -> Text {

@@ -23,6 +23,16 @@ test "only a letter or numeral that stands for A to Z or 0 to 9 is respelled" {
   expect texts("™ Ⓐ ½ ⑴ \u{2bc} ß Ø \u{2bb} ŀ 𝛀") == "ß Ø \u{2bb} Ŀ 𝛀"
 }
 
+test "labels that differ only invisibly are one letter" {
+  (typed, others) = each(
+    ("Auf\u{200c}lage ℹ\u{fe0f}", ""),
+    ("یی\u{200c}ر", "ی ر"),
+    ("İ i\u{307}", "İ"),
+    ("q q\u{301}", "Q\u{301}"),
+  )
+  expect parsed(typed).beyond_a_to_z().map(letter => letter.text).join(" ") == others
+}
+
 test "a phrase needs a letter" { expect parse(each("", "  ", "?! ♥", "\u{308}")) is none }
 
 test "the phrase is shown on one line, with no control characters" {
