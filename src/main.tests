@@ -30,6 +30,14 @@ test "a missing or impossible number is refused" with scenarios {
   with_tool(() => { expect run_command("Ada {options}").exit_code == 2 })
 }
 
+test "a mistyped width is refused, and the error gives the widest cloth" with scenarios {
+  width = each(250001, 1000000000000)
+  with_tool(() => {
+    result = run_command("Ada --width {width}")
+    expect result.exit_code == 2 and result.stdout == "" and result.stderr.contains("250000")
+  })
+}
+
 test "the largest Int is refused as a width" with scenarios {
   with_tool(() => {
     expect run_command("Ada -w {Int.max_value()}").exit_code == 2

@@ -23,3 +23,11 @@ expect_count coverlet/draft.svg "class='letter'" 500
 phrase=$(awk 'BEGIN { for (i = 0; i < 6000; i++) printf "A" }')
 timeout 30 "$PROGRAM" "$phrase" --width 24001 > out
 expect_count coverlet/draft.svg "class='letter'" 6000
+
+# No cloth is wide enough for this one, so a larger --width is no help.
+phrase=$(awk 'BEGIN { for (i = 0; i < 70000; i++) printf "A" }')
+code=0
+"$PROGRAM" "$phrase" --width 250000 > out 2> err || code=$?
+[ "$code" = 1 ] || { echo "expected exit code 1, but got $code"; exit 1; }
+expect_count err 'shorten the phrase' 1
+expect_count err '--width' 0
