@@ -44,10 +44,18 @@ test "the largest Int is refused as a width" with scenarios {
   })
 }
 
-type BeyondAnyList = Int where it > 1 << 56
+type TooWide = Int where it > 250000
 
-test "so is any width that no list could hold" (width: BeyondAnyList) with scenarios {
-  with_tool(() => { expect run_command("Ada -w {width}").exit_code == 2 })
+test "so is any width over the limit, even one that no Int can hold" (width: TooWide)
+    with scenarios {
+  zeros = "0".repeat(each(0, 20, 60))
+  with_tool(() => {
+    write_file("coverlet/draft.svg", "old draft")
+    write_file("coverlet/cloth.svg", "old cloth")
+    result = run_command("Ada -w {width}{zeros}")
+    expect result.exit_code == 2 and result.stdout == "" and result.stderr.contains("250000")
+    expect pictures() == ("old draft", "old cloth")
+  })
 }
 
 test "the report compares the mappings, and spells out the chosen one" with scenarios {

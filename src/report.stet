@@ -30,12 +30,24 @@ fn describe(verdict: Verdict) -> Text {
 
 // What the weaver could change when every mapping was rejected.
 pub fn advice(trials: [Trial]) -> Text {
+  match remedy(trials) {
+    :allow_skip(skip) => "Try --max-skip {skip}, or reword the phrase"
+    :widen(width) => "The phrase and its mirror image need a --width of at least {width}"
+  }
+}
+
+type Remedy = allow_skip(Size) | widen(Int)
+
+fn remedy(trials: [Trial]) -> Remedy {
+  // The weaver is never sent to a width that the command would refuse as too wide.
+  claim if result is :widen(width) { width <= 250_000 }
+
   skips = trials.filter_map(trial => if trial.verdict is :long_skip(skip) { skip } else { none })
-  if skips.min() is some(skip) { return "Try --max-skip {skip}, or reword the phrase" }
+  if skips.min() is some(skip) { return :allow_skip(skip) }
 
   widths = trials.filter_map(trial => if trial.verdict is :too_wide(width) { width } else { none })
   least_width = widths.min() else panic("some mapping was rejected")
-  "The phrase and its mirror image need a --width of at least {least_width}"
+  :widen(least_width)
 }
 
 // The chosen draft, with all that's needed to weave it.
