@@ -1,7 +1,7 @@
 # Notes
 
 ## Open questions about the spec
-- **Is there a widest cloth?** The spec gives no limit, so only a width that no list could hold, over 2^56, is refused. Memory grows by about 500 bytes a thread, so a width in the tens of millions can run out of it. A limit from the owner would turn that into a plain refusal.
+- **Should a rejected mapping's line show a width over the limit?** Here it does, as in "rejected: needs a width of 280001", since that says how much too long the phrase is. The advice never names such a width.
 
 ## Rules that must always hold
 1. Odd and even shafts alternate across my whole warp, at mirrors and repeats too.
@@ -13,6 +13,7 @@
 7. If I weave what the draft says, I get the cloth in the picture.
 8. A phrase with characters such as ﬃ, Ⅷ or Ａ gives the same printed text, threading and rows as its plain spelling.
 9. Every letter or digit that has a thread is in the key exactly once, on that thread's shaft, both in print and in draft.svg.
+10. I'm never advised to use a width that the command won't take.
 
 ## Other rules
 - Spaces, punctuation and symbols get no thread, and a phrase with nothing else is refused.
@@ -21,6 +22,7 @@
 - A phrase that isn't UTF-8 is refused.
 - Case is ignored, and a letter with an accent goes with its plain one. Digits go with A to J. Any other letter, such as Ø or Я, takes a place in the alphabet by its Unicode number. A Korean syllable goes with its first consonant.
 - A width is in warp threads. An even one can't be mirrored exactly, and has its extra thread on the right.
+- The widest cloth is 250000 threads. A larger width is a bad command line: the error gives the limit, nothing else is printed and no file is touched. If every mapping needs more, the command exits with 1, and advises a shorter phrase.
 - A skip on the back counts, just as one on the face does.
 - Clarity is a score that favors blocks of four threads or more, with all four blocks in even use. A phrase of over 12 letters may miss its very best threading.
 - No extra threads are added to break up a long skip. The mapping is rejected.

@@ -9,7 +9,7 @@ Build it with `stet build`, and then:
 
 | Option | Meaning |
 |-|-|
-| `-w`, `--width` | How many warp threads wide the cloth is. An odd number gives matching edges. |
+| `-w`, `--width` | How many warp threads wide the cloth is, up to 250000. An odd number gives matching edges. |
 | `-s`, `--max-skip` | The most threads that the pattern yarn may skip. It's 9 by default. |
 | `-o`, `--out` | The folder for the pictures. It's `coverlet` by default. |
 
@@ -21,10 +21,10 @@ It prints how each mapping did and how to weave the winner, and saves two pictur
 
 The key, in print and in draft.svg, gives each shaft's letters from A to Z, and then the phrase's other letters and digits: `Shaft 3: BCFHOX 1 5 2`.
 
-It exits with 1 if every mapping was rejected, and says what width or limit to try. It exits with 2 for a bad command line, with 3 if it couldn't write its output, and with 102 if it couldn't get the memory for a huge width.
+It exits with 1 if every mapping was rejected, and says what width or limit to try, or to shorten a phrase that the widest cloth can't hold. It exits with 2 for a bad command line, such as a width over 250000, and with 3 if it couldn't write its output.
 
 ## What's proved
-The proofs begin once your phrase's letters have been found, and end at the chosen draft, before it's printed or drawn. They cover the runs that finish, and don't rule out a panic or running out of memory.
+The proofs begin once your phrase's letters have been found, and end at the chosen draft or advice, before it's printed or drawn. They cover the runs that finish, and don't rule out a panic or running out of memory.
 
 For any draft that's accepted:
 - Odd and even shafts alternate across the whole warp, at mirrors and repeats too.
@@ -41,6 +41,8 @@ For any mapping that's rejected:
 
 Every mapping is tried, and each one that's accepted gets the score of its own draft's rows. The chosen one is the first with the highest score, and you're refused only if they were all rejected.
 
+If they were, you're never advised to use a width over 250000. You're told to shorten the phrase exactly when every mapping needs more than that.
+
 ## Where "clearest" stops
 Each mapping gets the shafts for its linking threads that score highest within your limit. Up to 12 letters, the search has room for every choice. A longer phrase may have too many, and then it follows the most promising, so it can fall a little short. "The quick brown fox jumps over the lazy dog, and runs home to the old coverlet" at width 401 gets 87.0%, where 87.1% is possible. That never causes a rejection.
 
@@ -52,4 +54,5 @@ Each mapping gets the shafts for its linking threads that score highest within y
 - The printed text and cloth.svg. A simulated weaver follows the directions, tabby rows included, and has to get sound cloth that matches the picture. Its phrases have spaces, punctuation, digits, accents and other alphabets. Letters that are read from right to left are marked so as to stay in their columns, but a terminal may ignore the marks, so go by draft.svg.
 - draft.svg. Its threading, tie-up, rows, drawdown, directions, key, numbers and shaded mirrors are read back, and the sheet alone has to weave the printed cloth. The tests read both pictures' markup, so nothing checks their colors or that the text fits in your fonts.
 - That both keys have every thread's letter or digit once, on its shaft.
+- That the width or limit that you're advised to use works.
 - Saving. A draft is never left beside another run's cloth when two runs overlap, or when one is killed, loses power or meets a failing disk.

@@ -8,9 +8,10 @@ import ./compare { Limits }
 import ./draft_picture
 import ./phrase
 import ./report
+import ./warp { max_width }
 
 type Threads = Int where it >= 1
-type Width = Int where 1 <= it <= 1 << 56  // No list could hold more.
+type Width = Int where 1 <= it <= max_width
 
 // A byte that can't be read may stand for a letter, which would be left out of the cloth.
 type Readable = Text where system.raw_name_bytes(it).utf8() is not none, "isn't UTF-8"
@@ -63,8 +64,17 @@ fn report_error(exit_code: u8, message: Str) -> u8 {
   io.report(exit_code, "coverlet: {system.unquoted_line(message)}")
 }
 
+// By itself, cli doesn't give the range for a number that's too large for an Int.
+fn report_usage(error: cli.Error) -> u8 {
+  if error.reason is :invalid and "{error.name}" == "--width" {
+    return cli.report(cli.invalid("coverlet", "--width must be 1 to {max_width}"))
+  }
+
+  cli.report(error)
+}
+
 fn main() -> u8 {
-  options = cli.read<Options>("coverlet") catch e { return cli.report(e) }
+  options = cli.read<Options>("coverlet") catch e { return report_usage(e) }
   run(options) catch e {
     return match e {
       Failure(:all_rejected(advice)) => report_error(1, "every mapping was rejected. {advice}.")

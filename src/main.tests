@@ -114,6 +114,14 @@ test "the key lists the phrase's digits and its letters beyond A to Z" with scen
   with_tool(() => check_report(arguments, file))
 }
 
+test "the widest cloth can be woven, and --help gives its width" with scenarios {
+  set_time_limit(120s)
+  with_tool(() => {
+    check_report("Ada --width 250000", "widest.txt")
+    expect run_command("--help").stdout.contains("250000")
+  })
+}
+
 // The first mapping puts A and B in one block, so the yarn has to skip them all.
 test "the skip limit is 9 unless another is given" with scenarios {
   (name, verdict) =

@@ -4,6 +4,7 @@ import ./compare { Design, Trial, Verdict }
 import ./loom { Block }
 import ./mapping { Mapping }
 import ./phrase { Phrase }
+import ./warp { max_width }
 import ./wording
 
 const columns_per_line = 18
@@ -33,21 +34,28 @@ pub fn advice(trials: [Trial]) -> Text {
   match remedy(trials) {
     :allow_skip(skip) => "Try --max-skip {skip}, or reword the phrase"
     :widen(width) => "The phrase and its mirror image need a --width of at least {width}"
+    :shorten => "The widest cloth is {max_width} threads, so shorten the phrase"
   }
 }
 
-type Remedy = allow_skip(Size) | widen(Int)
+type Remedy = allow_skip(Size) | widen(Int) | shorten
 
 fn remedy(trials: [Trial]) -> Remedy {
+  require trials.all(trial => trial.verdict is not :sound(_, _))
+
   // The weaver is never sent to a width that the command would refuse as too wide.
   claim if result is :widen(width) { width <= 250_000 }
+
+  // The phrase has to be shortened just when no mapping would fit the widest cloth.
+  claim (result is :shorten)
+    == trials.all(trial => trial.verdict is :too_wide(width) and width > 250_000)
 
   skips = trials.filter_map(trial => if trial.verdict is :long_skip(skip) { skip } else { none })
   if skips.min() is some(skip) { return :allow_skip(skip) }
 
   widths = trials.filter_map(trial => if trial.verdict is :too_wide(width) { width } else { none })
   least_width = widths.min() else panic("some mapping was rejected")
-  :widen(least_width)
+  if least_width <= max_width { :widen(least_width) } else { :shorten }
 }
 
 // The chosen draft, with all that's needed to weave it.

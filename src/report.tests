@@ -42,3 +42,16 @@ test "no letter or digit that's read from right to left can move to another colu
 test "other letters get no direction marks" {
   expect not printed("Zoë Юля 花 18").contains("\u{200e}")
 }
+
+test "a width is advised if any mapping fits the widest cloth, and otherwise a shorter phrase" {
+  (verdict, expected) = each(
+    (Verdict.too_wide(250000), "The phrase and its mirror image need a --width of at least 250000"),
+    (Verdict.too_wide(250001), "The widest cloth is 250000 threads, so shorten the phrase"),
+    (Verdict.long_skip(12), "Try --max-skip 12, or reword the phrase"),
+  )
+  trials = [
+    Trial { mapping: mapping.all[0], verdict: :too_wide(280001) },
+    Trial { mapping: mapping.all[1], verdict },
+  ]
+  expect advice(trials) == expected
+}

@@ -1,6 +1,8 @@
 // Mirrors a motif and repeats it across the width.
 import ./motif { Thread, alternates }
 
+pub const max_width = 250_000  // The widest cloth, in threads.
+
 // Where the repeats fall. As many whole ones as fit are centered, and the pattern carries on from
 // them to each edge.
 pub data Layout { width: Int, motif_size: Size }

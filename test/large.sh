@@ -3,7 +3,7 @@
 set -eu
 
 expect_count() {
-  found=$(grep -c -- "$2" "$1")
+  found=$(grep -c -- "$2" "$1" || true)  # grep fails when the count is 0.
   [ "$found" = "$3" ] || { echo "expected $3 of '$2' in $1, but found $found"; exit 1; }
 }
 
@@ -23,6 +23,11 @@ expect_count coverlet/draft.svg "class='letter'" 500
 phrase=$(awk 'BEGIN { for (i = 0; i < 6000; i++) printf "A" }')
 timeout 30 "$PROGRAM" "$phrase" --width 24001 > out
 expect_count coverlet/draft.svg "class='letter'" 6000
+
+# The most A's that fit the widest cloth.
+phrase=$(awk 'BEGIN { for (i = 0; i < 62499; i++) printf "A" }')
+"$PROGRAM" "$phrase" --width 250000 > out
+expect_count coverlet/draft.svg "class='letter'" 62499
 
 # No cloth is wide enough for this one, so a larger --width is no help.
 phrase=$(awk 'BEGIN { for (i = 0; i < 70000; i++) printf "A" }')
