@@ -1,7 +1,7 @@
 # Notes
 
 ## Open questions about the spec
-- **Should a rejected mapping's line show a width over the limit?** Here it does, as in "rejected: needs a width of 280001", since that says how much too long the phrase is. The advice never names such a width.
+None.
 
 ## Rules that must always hold
 1. Odd and even shafts alternate across my whole warp, at mirrors and repeats too.
@@ -14,6 +14,9 @@
 8. A phrase with characters such as ﬃ, Ⅷ or Ａ gives the same printed text, threading and rows as its plain spelling.
 9. Every letter or digit that has a thread is in the key exactly once, on that thread's shaft, both in print and in draft.svg.
 10. I'm never advised to use a width that the command won't take.
+11. The length and sett never change the mapping lines or the threading, so pieces of different lengths can share one warp.
+12. A border never breaks the alternation or lengthens the longest skip.
+13. The heddle counts are exactly those of the threads that I'm told to thread.
 
 ## Other rules
 - Spaces, punctuation and symbols get no thread, and a phrase with nothing else is refused.
@@ -21,16 +24,23 @@
 - The pictures' titles keep the phrase as it was typed.
 - A phrase that isn't UTF-8 is refused.
 - Case is ignored, and a letter with an accent goes with its plain one. Digits go with A to J. Any other letter, such as Ø or Я, takes a place in the alphabet by its Unicode number. A Korean syllable goes with its first consonant.
-- A width is in warp threads. An even one can't be mirrored exactly, and has its extra thread on the right.
-- The widest cloth is 250000 threads. A larger width is a bad command line: the error gives the limit, nothing else is printed and no file is touched. If every mapping needs more, the command exits with 1, and advises a shorter phrase.
+- A width is in warp threads. An even one can't be mirrored exactly, and has its extra thread on the right of the field.
+- A width is 1 to 250000, a border 4 to 1000, a length 2 to 250000 and a sett 1 to 200. A length that's given is also at least twice the border, plus 2. Any other value is a bad command line: the error gives the limit, nothing else is printed and no file is touched.
+- Every needed width includes both borders. A rejection may show one over 250000. If they all do, the command exits with 1, and advises a shorter phrase, even where a narrower border would also do.
 - A skip on the back counts, just as one on the face does.
 - Clarity is a score that favors blocks of four threads or more, with all four blocks in even use. A phrase of over 12 letters may miss its very best threading.
 - No extra threads are added to break up a long skip. The mapping is rejected.
-- One thread is added between two letters that are both on odd shafts or both on even ones. Its shaft is chosen first to keep to the skip limit, and then for the highest score across the whole cloth. So it can change with the width.
+- One thread is added between two letters that are both on odd shafts or both on even ones. Its shaft is chosen first to keep to the skip limit, and then for the highest score across the field. So it can change with the width.
 - If a mapping puts every letter on one shaft, or on two neighboring ones, two threads are added after the last letter, to tie the pattern yarn down.
 - A mirror turns on a single thread, which isn't doubled. So there's always a skip of at least 3.
-- Whole repeats are centered, and the pattern carries on to each edge. No border or selvedge threads are added.
-- A mapping is also rejected if the width can't hold its phrase and mirror image.
+- Whole repeats are centered, and the pattern carries on to each edge of the field. No selvedge threads are added.
+- A border takes its threads from each side of the width, and they count as added. The rest are the field, which gets the threading, scores, skips and chosen mapping of a square cloth of its own width. So a very short piece may not have a skip as long as its mapping's line gives.
+- Going outward, a border steps around the ring 1-2-3-4 the way the field's outermost two threads were heading.
+- A length counts pattern rows, borders included, and is one less than the width by default. The rows are those that the chosen repeat and the border would give on a warp of one thread more than the length. If no whole repeat fits, half the field's rows, rounded down, come from the repeat's end, and the rest from its start.
+- The "Thread columns" and "Weave rows" lines cover the field alone. Each border has its own line, with its first four shafts from the left, or its first four rows. The tabby begins after the piece's first row, whether that's border or field.
+- A sett adds the size on the loom, the heddles and the yarn, all with borders included.
+- cloth.svg shows the whole piece. draft.svg draws one whole repeat, however short the piece, and has the printed lines on borders, size, heddles and yarn within its page.
+- A mapping is also rejected if the field can't hold its phrase and mirror image, or the borders leave no field.
 - Of mappings with the same score, the first in the printed list wins.
 - After its letters from A to Z, each line of the key has the phrase's other letters and digits on that shaft, accented ones included. Each is written as its thread is labeled, after one space, in order of first use. Labels that differ only invisibly, as by the non-joiner in a Persian name, count as one letter. draft.svg has the same key, whole and within its page.
 - The draft reads from left to right and from top to bottom, and its tie-up shows the shafts that rise. That goes for Hebrew and Arabic too, so the printed tables and both keys have an invisible left-to-right mark after each of their letters.
