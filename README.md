@@ -10,14 +10,15 @@ Build it with `stet build`, and then:
 | Option | Meaning |
 |-|-|
 | `-w`, `--width` | How many warp threads wide the cloth is, up to 250000. An odd number gives matching edges. |
+| `--length` | How many pattern rows long the piece is, from 2 to 250000. It's one less than the width by default. It never changes the threading, so pieces of different lengths can share a warp. |
 | `-s`, `--max-skip` | The most threads that the pattern yarn may skip. It's 9 by default. |
 | `-o`, `--out` | The folder for the pictures. It's `coverlet` by default. |
 
 A pasted name is woven as it reads: "Griﬃn Ⅷ" gives the same cloth as "Griffin VIII".
 
 It prints how each mapping did and how to weave the winner, and saves two pictures:
-- **draft.svg** is one repeat, with its threading, tie-up, rows and drawdown, and directions for the full width. Each letter stands above its thread. Added threads are hollow, red and marked `+`.
-- **cloth.svg** is a square of the finished cloth, in indigo on cream.
+- **draft.svg** is one repeat, with its threading, tie-up, rows and drawdown, and directions for the whole piece. Each letter stands above its thread. Added threads are hollow, red and marked `+`.
+- **cloth.svg** is the whole piece, in indigo on cream.
 
 The key, in print and in draft.svg, gives each shaft's letters from A to Z, and then the phrase's other letters and digits: `Shaft 3: BCFHOX 1 5 2`.
 

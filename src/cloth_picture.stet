@@ -1,8 +1,8 @@
 // Draws the woven cloth: indigo wool over a ground of unbleached cotton.
 import markup
-import ./draft { Draft }
 import ./loom { Shaft }
 import ./phrase { Phrase }
+import ./piece { Piece }
 import ./svg
 
 // Sizes are in pixels. A thread is one cell wide, and a pattern row with its tabby is one cell
@@ -49,16 +49,16 @@ fn plain_weave(first_shaft: Shaft) -> Html {
     """
 }
 
-pub fn draw(phrase: Phrase, draft: Draft) -> Text {
-  width = draft.threads.size * cell
-  height = draft.rows.size * cell + 2 * hem
+pub fn draw(phrase: Phrase, piece: Piece) -> Text {
+  width = piece.threads.size * cell
+  height = piece.rows.size * cell + 2 * hem
   var parts: List<Html> = [
     materials,
-    plain_weave(draft.threads[0].shaft),
+    plain_weave(piece.threads[0].shaft),
     svg.rect("table", 0, 0, width + 2 * margin, height + 2 * margin),
     svg.rect("fringe", margin, margin - fringe, width, height + 2 * fringe),
     svg.rect("ground", margin, margin, width, height),
   ]
-  parts += svg.pattern_yarn(draft.threads, draft.rows, margin, margin + hem, cell, rounding: 2)
+  parts += svg.pattern_yarn(piece.threads, piece.rows, margin, margin + hem, cell, rounding: 2)
   svg.document("{phrase.text}: the cloth", width + 2 * margin, height + 2 * margin, parts)
 }

@@ -1,4 +1,5 @@
-// A draft is all that a weaver needs: the threading, and the order of the rows.
+// A draft is a square of the pattern: its threading, and the order of its rows. Mappings are judged
+// by their drafts, and the piece is planned from the one that's chosen.
 import ./loom { Block }
 import ./motif { Thread, alternates }
 import ./warp { Layout }
@@ -9,6 +10,7 @@ pub type Draft {
   pub readonly rows: List<Block>,      // The pattern rows. A row of plain weave follows each.
 }
   claim alternates(@threads)
+  claim @layout.holds_repeat()
   claim @threads.size == @layout.width and @rows.size == @threads.size - 1
   // Row n shows its yarn over threads n and n + 1, so a diagonal runs from corner to corner. It
   // lifts both of the other shafts.
@@ -18,17 +20,25 @@ pub type Draft {
     }
   }
 
-// The rows are "as drawn in": each pair of neighboring threads gives one row of its block.
 pub fn Draft.new(layout: Layout, motif: [Thread]) -> Draft {
-  require motif.size == layout.motif_size
+  require motif.size == layout.motif_size, layout.holds_repeat()
   proved require alternates(motif)
   claim result.layout == layout and result.threads == layout.fill(motif)
 
   threads = layout.fill(motif)
-  rows =
-    List.filled_by(threads.size - 1, at => loom.block_of(threads[at].shaft, threads[at + 1].shaft))
+  rows = rows_for(threads)
   Draft { layout, threads, rows }
 }
+
+// The rows are "as drawn in": each pair of neighboring threads gives one row of its block.
+pub fn rows_for(threads: [Thread]) -> List<Block> {
+  require threads.size > 0
+  proved require alternates(threads)
+
+  List.filled_by(threads.size - 1, at => loom.block_of(threads[at].shaft, threads[at + 1].shaft))
+}
+
+pub fn Draft.motif(self) -> [Thread] { @threads[@layout.lead()..][..@layout.motif_size] }
 
 // The first whole repeat. Its threads are the columns of a written draft.
 pub fn Draft.repeat_threads(self) -> [Thread] { @threads[@layout.lead()..][..@layout.period()] }

@@ -6,6 +6,7 @@ import ./compare { Design }
 import ./draft { Draft }
 import ./loom { Block, Shaft }
 import ./phrase { Phrase }
+import ./piece { Piece }
 import ./svg
 import ./wording
 
@@ -42,12 +43,12 @@ const materials: Html = """
 
   """
 
-pub fn draw(phrase: Phrase, design: Design) -> Text {
+pub fn draw(phrase: Phrase, design: Design, piece: Piece) -> Text {
   draft = design.draft
   side = draft.layout.period() * cell
   treadles_left = margin + side + cell
   notes_top = drawdown_top + side + 2 * cell
-  lines = notes(phrase, design)
+  lines = notes(phrase, design, piece)
   title_right = margin + phrase.text.char_count() * title_em
   width = max(max(treadles_left + 4 * cell, title_right) + margin, least_page_width)
   height = notes_top + lines.size * line_height + cell
@@ -70,13 +71,13 @@ pub fn draw(phrase: Phrase, design: Design) -> Text {
 
 // A long key needs no room of its own. Threads on one shaft are never side by side, and they're
 // mirrored, so the threading is already about four cells wide for each entry on a line.
-fn notes(phrase: Phrase, design: Design) -> List<Text> {
+fn notes(phrase: Phrase, design: Design, piece: Piece) -> List<Text> {
   legend: List<Text> = [
     "The tie-up, at the top right, marks the shafts to lift. The mirrors are shaded.",
     "",
     "Mapping: {design.mapping.name()}",
   ]
-  wording.directions(design.draft) + legend + wording.key(design.mapping, phrase)
+  wording.directions(piece) + legend + wording.key(design.mapping, phrase)
 }
 
 fn threading(phrase: Phrase, draft: Draft) -> List<Html> {

@@ -6,9 +6,10 @@ fn drawn(typed: Str, width: Int = 200) -> (Text, Text) {
   words = phrase.parse(typed) else panic("it has letters")
   trials = compare.try_all(words, compare.Limits { width, max_skip: 9 })
   design = compare.clearest(trials) else panic("it fits")
+  piece = Piece(design.draft, width - 1)
   (
-    draw(words, design),
-    report.comparison(trials, design.mapping) + report.instructions(words, design),
+    draw(words, design, piece),
+    report.comparison(trials, design.mapping) + report.instructions(words, design, piece),
   )
 }
 

@@ -1,4 +1,4 @@
-// coverlet PHRASE --width THREADS [--max-skip THREADS] [--out FOLDER]
+// coverlet PHRASE --width THREADS [--length ROWS] [--max-skip THREADS] [--out FOLDER]
 import cli
 import io
 import printf
@@ -7,11 +7,13 @@ import ./cloth_picture
 import ./compare { Limits }
 import ./draft_picture
 import ./phrase
+import ./piece { Piece, max_length }
 import ./report
 import ./warp { max_width }
 
 type Threads = Int where it >= 1
 type Width = Int where 1 <= it <= max_width
+type Length = Int where 2 <= it <= max_length
 
 // A byte that can't be read may stand for a letter, which would be left out of the cloth.
 type Readable = Text where system.raw_name_bytes(it).utf8() is not none, "isn't UTF-8"
@@ -20,6 +22,7 @@ type Readable = Text where system.raw_name_bytes(it).utf8() is not none, "isn't 
 data Options {
   phrase: Readable,       // the name or words to hide
   width: Width,           // how many warp threads wide the cloth is
+  length: Length?,        // how many pattern rows long it is, if not one less than the width
   max_skip: Threads = 9,  // the most threads that the pattern yarn may skip
   out: cli.File?,         // where to save the pictures (coverlet by default)
 }
@@ -27,6 +30,7 @@ data Options {
 Options is cli.Cli {
   phrase as "PHRASE",
   width as "-w --width THREADS",
+  length as "--length ROWS",
   max_skip as "-s --max-skip THREADS",
   out as "-o --out FOLDER"
 }
@@ -53,9 +57,10 @@ fn run(options: Options) {
     fail Failure.all_rejected(report.advice(trials))
   }
 
+  piece = Piece(design.draft, options.length else (options.width - 1))
   folder: Path = if options.out is some(named) { named.path() } else { "coverlet" }
-  save(folder, draft_picture.draw(words, design), cloth_picture.draw(words, design.draft))
-  io.write_stdout("{comparison}\n{report.instructions(words, design)}")
+  save(folder, draft_picture.draw(words, design, piece), cloth_picture.draw(words, piece))
+  io.write_stdout("{comparison}\n{report.instructions(words, design, piece)}")
   shown_folder = printf.replace_control_chars("{folder}")
   io.write_stdout("\nSaved draft.svg and cloth.svg in {shown_folder}\n")
 }
@@ -66,11 +71,17 @@ fn report_error(exit_code: u8, message: Str) -> u8 {
 
 // By itself, cli doesn't give the range for a number that's too large for an Int.
 fn report_usage(error: cli.Error) -> u8 {
-  if error.reason is :invalid and "{error.name}" == "--width" {
-    return cli.report(cli.invalid("coverlet", "--width must be 1 to {max_width}"))
+  if error.reason is :invalid and range_of("{error.name}") is some((least, most)) {
+    return cli.report(cli.invalid("coverlet", "{error.name} must be {least} to {most}"))
   }
 
   cli.report(error)
+}
+
+table range_of(option: Str) -> (Int, Int)? {
+  "--width"  => (1, max_width)
+  "--length" => (2, max_length)
+  else       => none
 }
 
 fn main() -> u8 {

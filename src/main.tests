@@ -1,6 +1,7 @@
 // These tests run the real main on a simulated machine.
 import shlex
 import server/scenarios { CommandResult, check_concurrent, run_command, read_file, write_file }
+import ./by_hand
 import ./weaver
 
 fn with_tool(scene: fn()) { scenarios.run(main, autostart: false, scene) }
@@ -190,9 +191,12 @@ fn check_by_weaving(name: Spelling, width: Int, max_skip: Int) {
   expect cloth.size == width - 1
   for at, row in cloth { expect row[at..at + 2] == "--" }
   check_comparison(result.stdout, cloth)
+  check_ground_and_picture(result.stdout, cloth)
+}
 
+fn check_ground_and_picture(report: Str, cloth: [Text]) {
   // The ground is plain weave: no tabby row passes two threads, and no thread two tabby rows.
-  tabby = weaver.weave_tabby(result.stdout)
+  tabby = weaver.weave_tabby(report)
   for at, row in tabby {
     expect not row.contains("--") and not row.contains("||")
     expect at == 0 or row != tabby[at - 1]
@@ -226,7 +230,7 @@ fn check_comparison(report: Str, cloth: [Text]) {
   expect scores.size == lines.size
 
   best = scores.find_where(score => score == scores.max()) else panic("some mapping is sound")
-  skip = cloth.flat_map(row => row.bytes.chunks_by(side => side).map(run => run.size)).max() else 0
+  skip = weaver.longest_skip(cloth)
   expect lines[best].ends_with("longest skip {skip}  <- chosen")
   expect report.count("<- chosen") == 1
 }
@@ -341,12 +345,16 @@ type Name = List<phrase.Place> where 1 <= it.size <= 16
 type SmallWidth = Int where 1 <= it <= 120
 type Limit = Int where 1 <= it <= 14
 
+fn name_from(places: [phrase.Place]) -> Text {
+  places.map(place => "{Char('A' + u8(place))}").join("")
+}
+
 test "a weaver who takes the command's advice gets sound cloth that matches the picture" (
   places: Name,
   first_width: SmallWidth,
   first_limit: Limit,
 ) with scenarios {
-  name = places.map(place => "{Char('A' + u8(place))}").join("")
+  name = name_from(places)
   with_tool(() => {
     width = advised("{name} -w {first_width} -s {first_limit}", "at least ") else first_width
     max_skip = advised("{name} -w {width} -s {first_limit}", "--max-skip ") else first_limit
@@ -359,6 +367,63 @@ fn advised(arguments: Str, words: Str) -> Int? {
   result = run_command(arguments)
   rest = try result.stderr.cut_text(words).1
   rest.cut(',').0.cut('.').0.to_int()
+}
+
+test "a whole piece is spelled out" with scenarios {
+  with_tool(() => check_report("Elizabeth --width 121 --length 21", "short.txt"))
+}
+
+test "a piece's number is refused outside its limits, and the error gives them" with scenarios {
+  (option, least, most) = ("--length", 2, 250000)
+  value = each("{least - 1}", "{most + 1}", "0", "-7", "9".repeat(30), "-{"9".repeat(30)}")
+  with_tool(() => check_refused("{option} {value}", "{option} must be {least} to {most}"))
+}
+
+fn check_refused(options: Str, message: Str) {
+  write_file("coverlet/draft.svg", "old draft")
+  write_file("coverlet/cloth.svg", "old cloth")
+  expect run_command("Ada --width 121 {options}")
+    == CommandResult { exit_code: 2, stderr: "coverlet: {message} (see --help)\n" }
+  expect pictures() == ("old draft", "old cloth")
+}
+
+type ShortName = List<phrase.Place> where 1 <= it.size <= 7
+type FieldWidth = Int where 29 <= it <= 70  // These hold any short name, by any mapping.
+type FieldLength = Int where 2 <= it <= 90
+
+// Runs the command for a piece, and holds it to the square cloth of the same width.
+fn check_piece(name: Str, width: Int, length: Int) {
+  square = run_command("{name} -w {width}").stdout
+  result = run_command("{name} -w {width} --length {length} -o woven")
+  expect result.exit_code == 0
+
+  printed = result.stdout
+  expect lines_without(printed, ["Weave ", "Saved "]) == lines_without(square, ["Weave ", "Saved "])
+  expect weaver.row_order(printed) == by_hand.rows(weaver.repeat_shafts(printed), length)
+  expect printed.contains(": {length} rows.\n")
+
+  cloth = weaver.weave(printed)
+  expect cloth.size == length
+  expect weaver.longest_skip(cloth) <= weaver.longest_skip(weaver.weave(square))
+  check_ground_and_picture(printed, cloth)
+}
+
+fn lines_without(text: Str, openings: [Str]) -> List<Str> {
+  text.lines().filter(line => not openings.any(opening => line.starts_with(opening)))
+}
+
+test "any piece has its square's threading, and the rows that I'd work out by hand" (
+  places: ShortName,
+  width: FieldWidth,
+  length: FieldLength,
+) with scenarios {
+  with_tool(() => check_piece(name_from(places), width, length))
+}
+
+// This name's repeat has 12 rows.
+test "so does the shortest, and one that's a row either side of whole repeats" with scenarios {
+  length = each(2, 3, 11, 12, 13, 23, 24, 25)
+  with_tool(() => check_piece("ADA", 50, length))
 }
 
 test "two runs at once leave the draft and the cloth of just one" with scenarios {

@@ -4,6 +4,7 @@ import ./compare { Design, Trial, Verdict }
 import ./loom { Block }
 import ./mapping { Mapping }
 import ./phrase { Phrase }
+import ./piece { Piece }
 import ./warp { max_width }
 import ./wording
 
@@ -59,10 +60,10 @@ fn remedy(trials: [Trial]) -> Remedy {
 }
 
 // The chosen draft, with all that's needed to weave it.
-pub fn instructions(phrase: Phrase, design: Design) -> Text {
+pub fn instructions(phrase: Phrase, design: Design, piece: Piece) -> Text {
   key = wording.key(design.mapping, phrase).join("\n")
   tables = repeat_tables(phrase, design).join("\n")
-  directions = wording.directions(design.draft).join("\n")
+  directions = wording.directions(piece).join("\n")
   "{key}\n\n{tables}\n{directions}\n{tie_up()}\n"
 }
 

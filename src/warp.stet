@@ -4,9 +4,8 @@ import ./motif { Thread, alternates }
 pub const max_width = 250_000  // The widest cloth, in threads.
 
 // Where the repeats fall. As many whole ones as fit are centered, and the pattern carries on from
-// them to each edge.
-pub data Layout { width: Int, motif_size: Size }
-  where motif_size >= 2 and width >= 2 * motif_size - 1
+// them to each edge. If none fits, the start of one is centered.
+pub data Layout { width: Int, motif_size: Size } where motif_size >= 2 and width >= 1
 
 // The width of a motif and its mirror image, which share the thread that they turn on.
 pub fn least_width(motif_size: Size) -> Int { 2 * motif_size - 1 }
@@ -18,6 +17,9 @@ pub fn Layout.period(self) -> Int { 2 * @motif_size - 2 }
 // The whole repeats. They leave room for the thread that closes the last one.
 pub fn Layout.repeats(self) -> Int { (@width - 1) / @period() }
 
+// Whether there's room for the whole motif and its mirror image.
+pub fn Layout.holds_repeat(self) -> Bool { @width >= least_width(@motif_size) }
+
 // The threads before the first whole repeat.
 pub fn Layout.lead(self) -> Int { (@width - 1) % @period() / 2 }
 
@@ -26,7 +28,7 @@ pub fn Layout.trail(self) -> Int { (@width - 1) % @period() - @lead() }
 
 // The threads beyond the one that closes the first whole repeat. There are at least `lead` of them.
 pub fn Layout.after_first_repeat(self) -> Int {
-  claim result >= @lead() >= 0
+  claim if @holds_repeat() { result >= @lead() >= 0 }
 
   @width - @lead() - @period() - 1
 }
@@ -64,8 +66,10 @@ pub fn Layout.fill(self, motif: [Thread]) -> List<Thread> {
   claim if alternates(motif) { alternates(result) }
 
   // The whole motif is there, and then its mirror image, and the rest repeats them.
-  claim every at, thread in motif {
-    result[@lead() + at] == thread and result[@lead() + @period() - at] == thread
+  claim if @holds_repeat() {
+    every at, thread in motif {
+      result[@lead() + at] == thread and result[@lead() + @period() - at] == thread
+    }
   }
 
   claim repeats_every(result, @period())

@@ -33,10 +33,14 @@ pub fn follow<T: Copy>(report: Str, opening: Str, repeat: [T]) -> List<T> {
   items
 }
 
+pub fn repeat_shafts(report: Str) -> List<Int> {
+  cells(report, "Shaft").map(shaft => number(shaft))
+}
+
 pub fn thread_loom(report: Str) -> Warp {
   Warp {
     labels: follow(report, "Thread columns ", cells(report, "Letter")),
-    shafts: follow(report, "Thread columns ", cells(report, "Shaft")).map(shaft => number(shaft)),
+    shafts: follow(report, "Thread columns ", repeat_shafts(report)),
   }
 }
 
@@ -64,12 +68,17 @@ pub fn weave_tabby(report: Str) -> List<Text> {
   List.filled_by(row_order(report).size, at => weave_row(shafts, lifts[at % lifts.size]))
 }
 
-fn row_order(report: Str) -> List<Text> { follow(report, "Weave rows ", cells(report, "Row")) }
+pub fn row_order(report: Str) -> List<Text> { follow(report, "Weave rows ", cells(report, "Row")) }
 
 // `direction` begins with the two shafts to lift.
 fn weave_row(shafts: [Int], direction: Str) -> Text {
   lifted = direction.first_bytes("1 and 2".size)
   shafts.map(shaft => if lifted.contains("{shaft}") { "|" } else { "-" }).join("")
+}
+
+// The longest skip on either side of a cloth from `weave`.
+pub fn longest_skip(cloth: [Text]) -> Int {
+  cloth.flat_map(row => row.bytes.chunks_by(side => side).map(run => run.size)).max() else 0
 }
 
 pub fn attribute(element: Str, name: Str) -> Int { number(after(element, " {name}='").cut('\'').0) }

@@ -1,10 +1,10 @@
 // What a draft says to the weaver, in words that the report and the pictures share.
 import unicode
-import ./draft { Draft }
 import ./loom
 import ./mapping { Mapping }
 import ./motif { Thread }
 import ./phrase { Phrase }
+import ./piece { Piece }
 import ./warp { Layout }
 
 const added_mark = "+"
@@ -27,12 +27,11 @@ pub fn key(mapping: Mapping, phrase: Phrase) -> List<Text> {
 }
 
 // How to get the whole cloth from the one repeat that's written out.
-pub fn directions(draft: Draft) -> List<Text> {
-  layout = draft.layout
+pub fn directions(piece: Piece) -> List<Text> {
   [
-    "The phrase is in columns 1-{layout.motif_size}, and then mirrored. A {added_mark} marks an added thread.",
-    "Thread columns {sequence(layout, draft.threads.size)}: {draft.threads.size} threads.",
-    "Weave rows {sequence(layout, draft.rows.size)}: {draft.rows.size} rows.",
+    "The phrase is in columns 1-{piece.across.motif_size}, and then mirrored. A {added_mark} marks an added thread.",
+    "Thread columns {sequence(piece.across, piece.threads.size)}: {piece.threads.size} threads.",
+    "Weave rows {sequence(piece.along, piece.rows.size)}: {piece.rows.size} rows.",
     "Follow each row with one of thin yarn (tabby), lifting 1 and 3, then 2 and 4, in turn.",
   ]
 }
@@ -46,7 +45,8 @@ fn sequence(layout: Layout, total: Size) -> Text {
 
   var parts = List<Text>()
   if lead > 0 { parts.push(span(period - lead + 1, period)) }
-  parts.push(if repeats == 1 { span(1, period) } else { "{span(1, period)} ({repeats} times)" })
+  if repeats == 1 { parts.push(span(1, period)) }
+  if repeats > 1 { parts.push("{span(1, period)} ({repeats} times)") }
   if trail > 0 { parts.push(span(1, trail)) }
   parts.join(", then ")
 }
