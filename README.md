@@ -10,7 +10,8 @@ Build it with `stet build`, and then:
 | Option | Meaning |
 |-|-|
 | `-w`, `--width` | How many warp threads wide the cloth is, up to 250000. An odd number gives matching edges. |
-| `--length` | How many pattern rows long the piece is, from 2 to 250000. It's one less than the width by default. It never changes the threading, so pieces of different lengths can share a warp. |
+| `--border` | Frames the piece in twill, with this many threads at each side and rows at each end, from 4 to 1000. They're part of the width and length, and the rest is the field, which holds the pattern. |
+| `--length` | How many pattern rows long the piece is, from 2 to 250000, and at least twice the border plus 2. It's one less than the width by default. It never changes the threading, so pieces of different lengths can share a warp. |
 | `-s`, `--max-skip` | The most threads that the pattern yarn may skip. It's 9 by default. |
 | `-o`, `--out` | The folder for the pictures. It's `coverlet` by default. |
 

@@ -1,9 +1,20 @@
 // Plans a piece as a weaver would by hand, a thread at a time. It calls none of the program's code.
 
-// The labels of the rows that a repeat gives on a warp of `length + 1` threads.
-pub fn rows(repeat: [Int], length: Int) -> List<Text> {
-  warp = centered(repeat, length + 1)
+// The labels of the rows that a repeat and a border give on a warp of `length + 1` threads.
+pub fn rows(repeat: [Int], length: Int, border: Int) -> List<Text> {
+  warp = bordered(centered(repeat, length + 1 - 2 * border), border)
   List.filled_by(length, at => row_between(warp[at], warp[at + 1]))
+}
+
+// Each new thread is on the neighboring shaft that the warp hasn't just come from.
+pub fn bordered(field: [Int], border: Int) -> List<Int> {
+  var warp = copy field
+  for _ in 0..2 {
+    for _ in 0..border { warp.push([3, 4, 1, 2][warp[warp.size - 2] - 1]) }
+    warp.reverse()
+  }
+
+  warp
 }
 
 // Threads the whole repeats, and then adds to the right and to the left in turn.

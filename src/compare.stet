@@ -9,8 +9,8 @@ import ./phrase { Phrase }
 import ./skips
 import ./warp { Layout, is_centered, is_mirrored, repeats_every }
 
-// What the weaver asks of the cloth, in threads.
-pub data Limits { width: Int, max_skip: Int }
+// What the weaver asks of the cloth, in threads. The width includes a border on each side.
+pub data Limits { width: Int, max_skip: Int, border: Size = 0 }
 
 pub type Verdict =
   | sound(draft: Draft, clarity: Clarity)
@@ -23,11 +23,11 @@ pub data Trial { mapping: Mapping, verdict: Verdict }
 pub data Design { mapping: Mapping, draft: Draft, clarity: Clarity }
 
 // The draft keeps to the limits, and its first whole repeat is the letters and then their mirror
-// image. The rest of the warp repeats them, and its edges match.
+// image. The rest of the field repeats them, and its edges match.
 spec fn is_as_asked(draft: Draft, letter_shafts: [Shaft], limits: Limits) -> Bool {
   start = draft.layout.lead()
   size = draft.layout.motif_size
-  draft.threads.size == limits.width
+  draft.threads.size == limits.width - 2 * limits.border
     and spells(draft.threads[start..start + size], letter_shafts)
     and is_mirrored(draft.threads[start..start + 2 * size - 1])
     and repeats_every(draft.threads, 2 * size - 2)
@@ -56,14 +56,14 @@ spec fn is_least_skip(skip: Int, anchors: [Thread], width: Int) -> Bool {
 // rejection is the least that the limit would have to be.
 spec fn is_justified(verdict: Verdict, letter_shafts: [Shaft], limits: Limits) -> Bool {
   size = motif.needed_size(letter_shafts)
-  needed_width = 2 * size - 1
+  needed_width = 2 * size - 1 + 2 * limits.border
   match verdict {
     :sound(draft, _) =>
       is_as_asked(draft, letter_shafts, limits) and draft.layout.motif_size == size
     :too_wide(least_width) => least_width == needed_width and needed_width > limits.width
     :long_skip(skip) => needed_width <= limits.width
       and skip > limits.max_skip
-      and is_least_skip(skip, motif.anchors(letter_shafts), limits.width)
+      and is_least_skip(skip, motif.anchors(letter_shafts), limits.width - 2 * limits.border)
   }
 }
 
@@ -74,10 +74,10 @@ fn judge(letter_shafts: [Shaft], limits: Limits) -> Verdict {
 
   anchors = motif.anchors(letter_shafts)
   motif_size = motif.linked_size(anchors)
-  least_width = warp.least_width(motif_size)
+  least_width = warp.least_width(motif_size) + 2 * limits.border
   if least_width > limits.width { return :too_wide(least_width) }
 
-  layout = Layout { width: limits.width, motif_size }
+  layout = Layout { width: limits.width - 2 * limits.border, motif_size }
   steps = links.choose(anchors, layout, limits.max_skip)
   draft = Draft(layout, motif.link(anchors, steps))
   skip = draft.longest_skip()

@@ -6,7 +6,7 @@ import ./warp { Layout }
 
 pub type Draft {
   pub readonly layout: Layout,
-  pub readonly threads: List<Thread>,  // The whole warp, from the left.
+  pub readonly threads: List<Thread>,  // The field's warp, from the left.
   pub readonly rows: List<Block>,      // The pattern rows. A row of plain weave follows each.
 }
   claim alternates(@threads)

@@ -2,11 +2,11 @@ import ./report
 import ./weaver
 
 // Returns the picture, and the report that's printed with it.
-fn drawn(typed: Str, width: Int = 200) -> (Text, Text) {
+fn drawn(typed: Str, width: Int = 200, border: Size = 0, length: Size? = none) -> (Text, Text) {
   words = phrase.parse(typed) else panic("it has letters")
-  trials = compare.try_all(words, compare.Limits { width, max_skip: 9 })
+  trials = compare.try_all(words, compare.Limits { width, max_skip: 9, border })
   design = compare.clearest(trials) else panic("it fits")
-  piece = Piece(design.draft, width - 1)
+  piece = Piece(design.draft, length else (width - 1), border)
   (
     draw(words, design, piece),
     report.comparison(trials, design.mapping) + report.instructions(words, design, piece),
@@ -133,7 +133,7 @@ test "the bold letters spell the phrase once" {
 }
 
 test "the notes are the printed directions, the chosen mapping and its key" {
-  (picture, printed) = drawn(each(phrases))
+  (picture, printed) = drawn(each(phrases), border: each(0, 12))
   lines = printed.lines().map(line => "{line}")
   directions = lines.filter(
     line => ["The ", "Thread ", "Weave ", "Follow "].any(opening => line.starts_with(opening))
@@ -146,6 +146,17 @@ test "the notes are the printed directions, the chosen mapping and its key" {
   ]
   key = List.filled_by(4, at => "Shaft {at + 1}: {weaver.key(printed, at + 1)}")
   expect words_in(picture, ["note"]) == directions + legend + key
+}
+
+fn without_notes(picture: Str) -> List<Str> {
+  picture.cut_text("class='note'").0
+    .lines()
+    .filter(line => not line.starts_with("<svg ") and not line.contains("class='paper'"))
+}
+
+test "the sheet draws the same whole repeat, whatever the border and length" {
+  (picture, _) = drawn("Ada Lovelace", 99 + 2 * 6, border: 6, length: each(14, 501))
+  expect without_notes(picture) == without_notes(drawn("Ada Lovelace", 99).0)
 }
 
 // Both keys have each of A to Z and each label once, and every label is on its thread's shaft.
@@ -203,7 +214,7 @@ test "a weaver who has only this sheet gets the printed cloth" {
 }
 
 test "every mark is on the page, and each note is below all that comes before it" {
-  (picture, _) = drawn(each(phrases))
+  (picture, _) = drawn(each(phrases), border: each(0, 12))
   paper = elements(picture, ["paper"])[0]
   (width, height) = (weaver.attribute(paper, "width"), weaver.attribute(paper, "height"))
   expect picture.contains("viewBox=\"0 0 {width} {height}\"")

@@ -18,7 +18,7 @@ const least_room = 4
 // How good some runs of rows are.
 data Merit {
   skip: Int,  // Their longest skip, or the limit if that's more, since any skip within it will do.
-  totals: Totals,  // Across the whole cloth.
+  totals: Totals,  // Across the whole field.
 }
 
 // Neighboring rows of one block, which begin at row `start` of the motif.

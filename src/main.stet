@@ -1,4 +1,5 @@
-// coverlet PHRASE --width THREADS [--length ROWS] [--max-skip THREADS] [--out FOLDER]
+// coverlet PHRASE --width THREADS [--border THREADS] [--length ROWS]
+//   [--max-skip THREADS] [--out FOLDER]
 import cli
 import io
 import printf
@@ -7,22 +8,28 @@ import ./cloth_picture
 import ./compare { Limits }
 import ./draft_picture
 import ./phrase
-import ./piece { Piece, max_length }
+import ./piece { Piece, least_length, max_length }
 import ./report
 import ./warp { max_width }
 
+const min_border = 4
+const max_border = 1000
+
 type Threads = Int where it >= 1
 type Width = Int where 1 <= it <= max_width
-type Length = Int where 2 <= it <= max_length
+type Border = Int where min_border <= it <= max_border
 
 // A byte that can't be read may stand for a letter, which would be left out of the cloth.
 type Readable = Text where system.raw_name_bytes(it).utf8() is not none, "isn't UTF-8"
 
 // Hides a phrase in an overshot weave.
 data Options {
-  phrase: Readable,       // the name or words to hide
-  width: Width,           // how many warp threads wide the cloth is
-  length: Length?,        // how many pattern rows long it is, if not one less than the width
+  phrase: Readable,  // the name or words to hide
+  width: Width,      // how many warp threads wide the cloth is
+  border: Border?,   // how many of those make a twill border on each side
+  // how many pattern rows, borders included (2 to 250000, and at least twice the border plus 2)
+  // (one less than the width by default)
+  length: Int?,
   max_skip: Threads = 9,  // the most threads that the pattern yarn may skip
   out: cli.File?,         // where to save the pictures (coverlet by default)
 }
@@ -30,9 +37,23 @@ data Options {
 Options is cli.Cli {
   phrase as "PHRASE",
   width as "-w --width THREADS",
+  border as "--border THREADS",
   length as "--length ROWS",
   max_skip as "-s --max-skip THREADS",
   out as "-o --out FOLDER"
+}
+
+fn Options.border_size(self) -> Size { @border else 0 }
+
+// The length's range isn't in its type, since the error has to give the least for this border.
+fn read_options() -> Options {
+  options = cli.read<Options>("coverlet")
+  least = least_length(options.border_size())
+  if options.length is some(length) and not (least <= length <= max_length) {
+    fail cli.invalid("coverlet", "--length must be {least} to {max_length}")
+  }
+
+  options
 }
 
 type Failure = no_letters | all_rejected(advice: Text)
@@ -49,7 +70,13 @@ fn save(folder: Path, draft: Str, cloth: Str) {
 
 fn run(options: Options) {
   words = phrase.parse(options.phrase) else fail Failure.no_letters
-  trials = compare.try_all(words, Limits { width: options.width, max_skip: options.max_skip })
+  limits = Limits {
+    width: options.width,
+    max_skip: options.max_skip,
+    border: options.border_size(),
+  }
+
+  trials = compare.try_all(words, limits)
   chosen = compare.clearest(trials)
   comparison = report.comparison(trials, chosen?.mapping)
   design = chosen else {
@@ -57,7 +84,7 @@ fn run(options: Options) {
     fail Failure.all_rejected(report.advice(trials))
   }
 
-  piece = Piece(design.draft, options.length else (options.width - 1))
+  piece = Piece(design.draft, options.length else (limits.width - 1), limits.border)
   folder: Path = if options.out is some(named) { named.path() } else { "coverlet" }
   save(folder, draft_picture.draw(words, design, piece), cloth_picture.draw(words, piece))
   io.write_stdout("{comparison}\n{report.instructions(words, design, piece)}")
@@ -80,12 +107,13 @@ fn report_usage(error: cli.Error) -> u8 {
 
 table range_of(option: Str) -> (Int, Int)? {
   "--width"  => (1, max_width)
+  "--border" => (min_border, max_border)
   "--length" => (2, max_length)
   else       => none
 }
 
 fn main() -> u8 {
-  options = cli.read<Options>("coverlet") catch e { return report_usage(e) }
+  options = read_options() catch e { return report_usage(e) }
   run(options) catch e {
     return match e {
       Failure(:all_rejected(advice)) => report_error(1, "every mapping was rejected. {advice}.")

@@ -90,9 +90,13 @@ test "the report compares the mappings, and spells out the chosen one" with scen
 
 const reports = embed "golden/"
 
-fn check_report(arguments: Str, file: Str) {
+fn golden(file: Str) -> Text {
   (_, bytes) = reports.first_where(((name, _)) => name == file) else panic("it's in golden/")
-  expect run_command(arguments) == CommandResult { exit_code: 0, stdout: bytes.utf8_lossy() }
+  bytes.utf8_lossy()
+}
+
+fn check_report(arguments: Str, file: Str) {
+  expect run_command(arguments) == CommandResult { exit_code: 0, stdout: golden(file) }
 }
 
 test "a pasted name is woven as it reads, and titled as it was typed" with scenarios {
@@ -370,11 +374,35 @@ fn advised(arguments: Str, words: Str) -> Int? {
 }
 
 test "a whole piece is spelled out" with scenarios {
-  with_tool(() => check_report("Elizabeth --width 121 --length 21", "short.txt"))
+  (arguments, file) = each(
+    ("Elizabeth --width 121 --length 21", "short.txt"),
+    ("'Margaret Ann 1952' --width 337 --border 12 --length 431", "placemat.txt"),
+    ("Ada --width 60 --border 5", "even.txt"),
+    ("Elizabeth --width 41 --border 8 --length 18", "shortest.txt"),
+  )
+  with_tool(() => check_report(arguments, file))
+}
+
+test "if the borders leave no field, the needed widths include them" with scenarios {
+  width = each(1, 21, 24, 25)
+  length = each("", "--length 26")
+  with_tool(() => {
+    result = run_command("Elizabeth --width {width} --border 12 {length}")
+    expect result.exit_code == 1 and result.stdout == golden("no_field.txt")
+    expect result.stderr.ends_with("--width of at least 43.\n") and pictures() == (none, none)
+    expect run_command("Elizabeth --width 42 --border 12 {length}").exit_code == 1
+    expect run_command("Elizabeth --width 43 --border 12 {length}").exit_code == 0
+  })
+}
+
+test "a length that's too short for its borders is refused, and the error gives the least"
+    with scenarios {
+  length = each(-1, 0, 1, 2, 24, 25)
+  with_tool(() => check_refused("--border 12 --length {length}", "--length must be 26 to 250000"))
 }
 
 test "a piece's number is refused outside its limits, and the error gives them" with scenarios {
-  (option, least, most) = ("--length", 2, 250000)
+  (option, least, most) = each(("--border", 4, 1000), ("--length", 2, 250000))
   value = each("{least - 1}", "{most + 1}", "0", "-7", "9".repeat(30), "-{"9".repeat(30)}")
   with_tool(() => check_refused("{option} {value}", "{option} must be {least} to {most}"))
 }
@@ -390,17 +418,24 @@ fn check_refused(options: Str, message: Str) {
 type ShortName = List<phrase.Place> where 1 <= it.size <= 7
 type FieldWidth = Int where 29 <= it <= 70  // These hold any short name, by any mapping.
 type FieldLength = Int where 2 <= it <= 90
+type SmallBorder = Int where 4 <= it <= 13
 
-// Runs the command for a piece, and holds it to the square cloth of the same width.
-fn check_piece(name: Str, width: Int, length: Int) {
-  square = run_command("{name} -w {width}").stdout
-  result = run_command("{name} -w {width} --length {length} -o woven")
+// Runs the command for a piece, and holds it to the square cloth that's as wide as its field.
+fn check_piece(name: Str, field_width: Int, field_length: Int, border: Int) {
+  (width, length) = (field_width + 2 * border, field_length + 2 * border)
+  framing = if border == 0 { "" } else { "--border {border}" }
+  square = run_command("{name} -w {field_width}").stdout
+  result = run_command("{name} -w {width} --length {length} {framing} -o woven")
   expect result.exit_code == 0
 
   printed = result.stdout
-  expect lines_without(printed, ["Weave ", "Saved "]) == lines_without(square, ["Weave ", "Saved "])
-  expect weaver.row_order(printed) == by_hand.rows(weaver.repeat_shafts(printed), length)
-  expect printed.contains(": {length} rows.\n")
+  expect lines_without(printed, ["Thread a border ", "Weave ", "Saved "])
+    == lines_without(square, ["Weave ", "Saved "])
+  expect weaver.thread_loom(printed).shafts
+    == by_hand.bordered(weaver.thread_loom(square).shafts, border)
+  expect weaver.row_order(printed) == by_hand.rows(weaver.repeat_shafts(printed), length, border)
+  expect printed.lines()
+    .any(line => line.starts_with("Weave rows ") and line.ends_with(": {field_length} rows."))
 
   cloth = weaver.weave(printed)
   expect cloth.size == length
@@ -412,18 +447,20 @@ fn lines_without(text: Str, openings: [Str]) -> List<Str> {
   text.lines().filter(line => not openings.any(opening => line.starts_with(opening)))
 }
 
-test "any piece has its square's threading, and the rows that I'd work out by hand" (
+test "any piece has its square's threading, and the borders and rows that I'd work out by hand" (
   places: ShortName,
   width: FieldWidth,
   length: FieldLength,
+  border: SmallBorder?,
 ) with scenarios {
-  with_tool(() => check_piece(name_from(places), width, length))
+  with_tool(() => check_piece(name_from(places), width, length, border else 0))
 }
 
 // This name's repeat has 12 rows.
 test "so does the shortest, and one that's a row either side of whole repeats" with scenarios {
   length = each(2, 3, 11, 12, 13, 23, 24, 25)
-  with_tool(() => check_piece("ADA", 50, length))
+  border = each(0, 4, 7)
+  with_tool(() => check_piece("ADA", 50, length, border))
 }
 
 test "two runs at once leave the draft and the cloth of just one" with scenarios {

@@ -37,11 +37,26 @@ pub fn repeat_shafts(report: Str) -> List<Int> {
   cells(report, "Shaft").map(shaft => number(shaft))
 }
 
+// Follows a line such as "Weave a border of rows A D C B, in turn: 12 rows."
+fn follow_border(line: Str, opening: Str) -> List<Text>? {
+  cycle = (try line.strip_prefix(opening)).cut(',').0.words().list()
+  count = number(after(line, ", in turn: ").cut(' ').0)
+  List.filled_by(count, at => "{cycle[at % cycle.size]}")
+}
+
 pub fn thread_loom(report: Str) -> Warp {
-  Warp {
-    labels: follow(report, "Thread columns ", cells(report, "Letter")),
-    shafts: follow(report, "Thread columns ", repeat_shafts(report)),
+  var warp = Warp { labels: [], shafts: [] }
+  for line in report.lines() {
+    if follow_border(line, "Thread a border on shafts ") is some(shafts) {
+      warp.labels += shafts.map(_ => "+")
+      warp.shafts += shafts.map(shaft => number(shaft))
+    } else if line.starts_with("Thread columns ") {
+      warp.labels += follow(line, "Thread columns ", cells(report, "Letter"))
+      warp.shafts += follow(line, "Thread columns ", repeat_shafts(report))
+    }
   }
+
+  warp
 }
 
 // The last column of the phrase, counting from 1.
@@ -68,7 +83,18 @@ pub fn weave_tabby(report: Str) -> List<Text> {
   List.filled_by(row_order(report).size, at => weave_row(shafts, lifts[at % lifts.size]))
 }
 
-pub fn row_order(report: Str) -> List<Text> { follow(report, "Weave rows ", cells(report, "Row")) }
+pub fn row_order(report: Str) -> List<Text> {
+  var rows = List<Text>()
+  for line in report.lines() {
+    if follow_border(line, "Weave a border of rows ") is some(border) {
+      rows += border
+    } else if line.starts_with("Weave rows ") {
+      rows += follow(line, "Weave rows ", cells(report, "Row"))
+    }
+  }
+
+  rows
+}
 
 // `direction` begins with the two shafts to lift.
 fn weave_row(shafts: [Int], direction: Str) -> Text {

@@ -1,6 +1,6 @@
 // What a draft says to the weaver, in words that the report and the pictures share.
 import unicode
-import ./loom
+import ./loom { Block }
 import ./mapping { Mapping }
 import ./motif { Thread }
 import ./phrase { Phrase }
@@ -28,12 +28,48 @@ pub fn key(mapping: Mapping, phrase: Phrase) -> List<Text> {
 
 // How to get the whole cloth from the one repeat that's written out.
 pub fn directions(piece: Piece) -> List<Text> {
-  [
+  var lines: List<Text> = [
     "The phrase is in columns 1-{piece.across.motif_size}, and then mirrored. A {added_mark} marks an added thread.",
-    "Thread columns {sequence(piece.across, piece.threads.size)}: {piece.threads.size} threads.",
-    "Weave rows {sequence(piece.along, piece.rows.size)}: {piece.rows.size} rows.",
-    "Follow each row with one of thin yarn (tabby), lifting 1 and 3, then 2 and 4, in turn.",
   ]
+  lines += threading(piece) + treadling(piece)
+  lines.push(
+    "Follow each row with one of thin yarn (tabby), lifting 1 and 3, then 2 and 4, in turn."
+  )
+  lines
+}
+
+fn threading(piece: Piece) -> List<Text> {
+  count = piece.threads.size - 2 * piece.border
+  field = "Thread columns {sequence(piece.across, count)}: {count} threads."
+  if piece.border == 0 { return [field] }
+
+  [
+    thread_border(piece.threads.first_items(piece.border)),
+    field,
+    thread_border(piece.threads.last_items(piece.border)),
+  ]
+}
+
+fn treadling(piece: Piece) -> List<Text> {
+  count = piece.rows.size - 2 * piece.border
+  field = "Weave rows {sequence(piece.along, count)}: {count} rows."
+  if piece.border == 0 { return [field] }
+
+  [
+    weave_border(piece.rows.first_items(piece.border)),
+    field,
+    weave_border(piece.rows.last_items(piece.border)),
+  ]
+}
+
+fn thread_border(threads: [Thread]) -> Text {
+  shafts = threads[..4].map(thread => "{thread.shaft}").join(" ")
+  "Thread a border on shafts {shafts}, in turn: {threads.size} added threads."
+}
+
+fn weave_border(rows: [Block]) -> Text {
+  labels = rows[..4].map(row => row.label()).join(" ")
+  "Weave a border of rows {labels}, in turn: {rows.size} rows."
 }
 
 // Which parts of the repeat make up `total` threads or rows.
