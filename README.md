@@ -6,12 +6,14 @@ Build it with `stet build`, and then:
 
     tmp/main "A Name in the Coverlet" --width 161
     tmp/main "Elizabeth" --width 121 --max-skip 5 --out coverlet/elizabeth
+    tmp/main "Margaret Ann 1952" --width 337 --border 12 --length 1200 --sett 24
 
 | Option | Meaning |
 |-|-|
 | `-w`, `--width` | How many warp threads wide the cloth is, up to 250000. An odd number gives matching edges. |
 | `--border` | Frames the piece in twill, with this many threads at each side and rows at each end, from 4 to 1000. They're part of the width and length, and the rest is the field, which holds the pattern. |
 | `--length` | How many pattern rows long the piece is, from 2 to 250000, and at least twice the border plus 2. It's one less than the width by default. It never changes the threading, so pieces of different lengths can share a warp. |
+| `--sett` | Threads per inch, and pattern rows per inch too, from 1 to 200. It adds the size, heddles and yarn to the directions. |
 | `-s`, `--max-skip` | The most threads that the pattern yarn may skip. It's 9 by default. |
 | `-o`, `--out` | The folder for the pictures. It's `coverlet` by default. |
 
@@ -24,6 +26,22 @@ It prints how each mapping did and how to weave the winner, and saves two pictur
 The key, in print and in draft.svg, gives each shaft's letters from A to Z, and then the phrase's other letters and digits: `Shaft 3: BCFHOX 1 5 2`.
 
 It exits with 1 if every mapping was rejected, and says what width or limit to try, or to shorten a phrase that the widest cloth can't hold. It exits with 2 for a bad command line, such as a width over 250000, and with 3 if it couldn't write its output.
+
+## Size, heddles and yarn
+With `--sett`, the last command above adds these lines, in print and in draft.svg. They include the borders.
+
+    Size on the loom: 14.0 by 50.0 in.
+    Heddles on shafts 1 to 4: 86, 72, 83, 96.
+    Warp: 337 threads of 91 in, 852 yd.
+    Pattern yarn and tabby: 515 yd of each.
+
+- The size is width by length, to the nearest tenth of an inch, with halves going up. The yarn is worked out from the unrounded size.
+- Each thread takes one heddle.
+- Yarn bends as it's woven, so it's allowed a tenth more than the cloth. A warp thread is 1.1 times the length, rounded up to whole inches, plus 36 inches for hems and loom waste.
+- Each pattern row takes 1.1 times the width, and so does the tabby row after it.
+- Totals are rounded up to whole yards of 36 inches. An amount that's exactly whole stays as it is.
+
+The amounts are for one piece on a warp of its own, with nothing more for shrinkage or samples.
 
 ## What's proved
 The proofs begin once your phrase's letters have been found, and end at the chosen draft or advice, before it's printed or drawn. They cover the runs that finish, and don't rule out a panic or running out of memory.

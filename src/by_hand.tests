@@ -40,3 +40,29 @@ fn row_between(left: Int, right: Int) -> Text {
     else => panic("neighbors alternate")
   }
 }
+
+// The lines for a piece with this warp. Each amount is found by counting up until it's enough.
+pub fn supplies(warp: [Int], length: Int, sett: Int) -> Text {
+  var heddles = [0; 4]
+  for shaft in warp { heddles[shaft - 1] += 1 }
+  thread = least(inches => 10 * inches * sett >= 11 * length) + 36
+  warp_yards = least(yards => 36 * yards >= warp.size * thread)
+  weft_yards = least(yards => 10 * 36 * yards * sett >= length * 11 * warp.size)
+  """
+    Size on the loom: {size(warp.size, sett)} by {size(length, sett)} in.
+    Heddles on shafts 1 to 4: {heddles[0]}, {heddles[1]}, {heddles[2]}, {heddles[3]}.
+    Warp: {warp.size} threads of {thread} in, {warp_yards} yd.
+    Pattern yarn and tabby: {weft_yards} yd of each.
+    """
+}
+
+// The first tenth of an inch that falls short by less than half a tenth.
+fn size(count: Int, sett: Int) -> Text {
+  (F64(least(tenths => (2 * tenths + 1) * sett > 20 * count)) / 10.0).to_fixed(1)
+}
+
+fn least(is_enough: fn(Int) -> Bool) -> Int {
+  var amount = 0
+  while not is_enough(amount) { amount += 1 }
+  amount
+}

@@ -4,6 +4,7 @@
 import markup
 import ./compare { Design }
 import ./draft { Draft }
+import ./estimate { Estimate }
 import ./loom { Block, Shaft }
 import ./phrase { Phrase }
 import ./piece { Piece }
@@ -43,12 +44,12 @@ const materials: Html = """
 
   """
 
-pub fn draw(phrase: Phrase, design: Design, piece: Piece) -> Text {
+pub fn draw(phrase: Phrase, design: Design, piece: Piece, estimate: Estimate?) -> Text {
   draft = design.draft
   side = draft.layout.period() * cell
   treadles_left = margin + side + cell
   notes_top = drawdown_top + side + 2 * cell
-  lines = notes(phrase, design, piece)
+  lines = notes(phrase, design, piece, estimate)
   title_right = margin + phrase.text.char_count() * title_em
   width = max(max(treadles_left + 4 * cell, title_right) + margin, least_page_width)
   height = notes_top + lines.size * line_height + cell
@@ -71,13 +72,16 @@ pub fn draw(phrase: Phrase, design: Design, piece: Piece) -> Text {
 
 // A long key needs no room of its own. Threads on one shaft are never side by side, and they're
 // mirrored, so the threading is already about four cells wide for each entry on a line.
-fn notes(phrase: Phrase, design: Design, piece: Piece) -> List<Text> {
+fn notes(phrase: Phrase, design: Design, piece: Piece, estimate: Estimate?) -> List<Text> {
   legend: List<Text> = [
     "The tie-up, at the top right, marks the shafts to lift. The mirrors are shaded.",
-    "",
-    "Mapping: {design.mapping.name()}",
   ]
-  wording.directions(piece) + legend + wording.key(design.mapping, phrase)
+  heading: List<Text> = ["", "Mapping: {design.mapping.name()}"]
+  wording.directions(piece)
+    + legend
+    + wording.supplies(estimate)
+    + heading
+    + wording.key(design.mapping, phrase)
 }
 
 fn threading(phrase: Phrase, draft: Draft) -> List<Html> {

@@ -1,15 +1,23 @@
 import ./report
+import ./samples
 import ./weaver
 
 // Returns the picture, and the report that's printed with it.
-fn drawn(typed: Str, width: Int = 200, border: Size = 0, length: Size? = none) -> (Text, Text) {
+fn drawn(
+  typed: Str,
+  width: Int = 200,
+  border: Size = 0,
+  length: Size? = none,
+  sett: estimate.Sett? = none,
+) -> (Text, Text) {
   words = phrase.parse(typed) else panic("it has letters")
   trials = compare.try_all(words, compare.Limits { width, max_skip: 9, border })
   design = compare.clearest(trials) else panic("it fits")
   piece = Piece(design.draft, length else (width - 1), border)
+  needs = sett.map(given => estimate.of(piece, given))
   (
-    draw(words, design, piece),
-    report.comparison(trials, design.mapping) + report.instructions(words, design, piece),
+    draw(words, design, piece, needs),
+    report.comparison(trials, design.mapping) + report.instructions(words, design, piece, needs),
   )
 }
 
@@ -148,6 +156,23 @@ test "the notes are the printed directions, the chosen mapping and its key" {
   expect words_in(picture, ["note"]) == directions + legend + key
 }
 
+test "a sett adds the printed size, heddles and yarn to the notes, before the mapping" {
+  (picture, printed) = drawn("Ada", border: 12, sett: 24)
+  others = words_in(drawn("Ada", border: 12).0, ["note"])
+  gap = others.find("") else panic("a blank line comes before the mapping")
+  added = printed.lines().last_items(5).map(line => "{line}")
+  expect added[1].starts_with("Size on the loom: ")
+  expect words_in(picture, ["note"]) == others[..gap] + added + others[gap..]
+}
+
+// Eight pixels a character is generous for ordinary words in a font of 13.
+test "the narrowest page has room for the notes on the largest piece" {
+  piece = Piece(samples.draft_of([1], spare: 247_995), 250_000, border: 1000)
+  for line in wording.directions(piece) + wording.supplies(estimate.of(piece, 1)) {
+    expect margin + 8 * line.size <= least_page_width
+  }
+}
+
 fn without_notes(picture: Str) -> List<Str> {
   picture.cut_text("class='note'").0
     .lines()
@@ -214,7 +239,7 @@ test "a weaver who has only this sheet gets the printed cloth" {
 }
 
 test "every mark is on the page, and each note is below all that comes before it" {
-  (picture, _) = drawn(each(phrases), border: each(0, 12))
+  (picture, _) = drawn(each(phrases), border: each(0, 12), sett: each(none, 24))
   paper = elements(picture, ["paper"])[0]
   (width, height) = (weaver.attribute(paper, "width"), weaver.attribute(paper, "height"))
   expect picture.contains("viewBox=\"0 0 {width} {height}\"")

@@ -1,4 +1,4 @@
-// coverlet PHRASE --width THREADS [--border THREADS] [--length ROWS]
+// coverlet PHRASE --width THREADS [--border THREADS] [--length ROWS] [--sett THREADS]
 //   [--max-skip THREADS] [--out FOLDER]
 import cli
 import io
@@ -7,6 +7,7 @@ import system
 import ./cloth_picture
 import ./compare { Limits }
 import ./draft_picture
+import ./estimate { Sett, max_sett }
 import ./phrase
 import ./piece { Piece, least_length, max_length }
 import ./report
@@ -30,6 +31,7 @@ data Options {
   // how many pattern rows, borders included (2 to 250000, and at least twice the border plus 2)
   // (one less than the width by default)
   length: Int?,
+  sett: Sett?,            // threads and pattern rows per inch, to get the size, heddles and yarn
   max_skip: Threads = 9,  // the most threads that the pattern yarn may skip
   out: cli.File?,         // where to save the pictures (coverlet by default)
 }
@@ -39,6 +41,7 @@ Options is cli.Cli {
   width as "-w --width THREADS",
   border as "--border THREADS",
   length as "--length ROWS",
+  sett as "--sett THREADS",
   max_skip as "-s --max-skip THREADS",
   out as "-o --out FOLDER"
 }
@@ -85,9 +88,10 @@ fn run(options: Options) {
   }
 
   piece = Piece(design.draft, options.length else (limits.width - 1), limits.border)
+  needs = options.sett.map(sett => estimate.of(piece, sett))
   folder: Path = if options.out is some(named) { named.path() } else { "coverlet" }
-  save(folder, draft_picture.draw(words, design, piece), cloth_picture.draw(words, piece))
-  io.write_stdout("{comparison}\n{report.instructions(words, design, piece)}")
+  save(folder, draft_picture.draw(words, design, piece, needs), cloth_picture.draw(words, piece))
+  io.write_stdout("{comparison}\n{report.instructions(words, design, piece, needs)}")
   shown_folder = printf.replace_control_chars("{folder}")
   io.write_stdout("\nSaved draft.svg and cloth.svg in {shown_folder}\n")
 }
@@ -109,6 +113,7 @@ table range_of(option: Str) -> (Int, Int)? {
   "--width"  => (1, max_width)
   "--border" => (min_border, max_border)
   "--length" => (2, max_length)
+  "--sett"   => (1, max_sett)
   else       => none
 }
 

@@ -379,6 +379,8 @@ test "a whole piece is spelled out" with scenarios {
     ("'Margaret Ann 1952' --width 337 --border 12 --length 431", "placemat.txt"),
     ("Ada --width 60 --border 5", "even.txt"),
     ("Elizabeth --width 41 --border 8 --length 18", "shortest.txt"),
+    ("Elizabeth --width 121 --sett 20", "sett.txt"),
+    ("'Margaret Ann 1952' --width 337 --border 12 --length 1200 --sett 24", "runner.txt"),
   )
   with_tool(() => check_report(arguments, file))
 }
@@ -402,7 +404,7 @@ test "a length that's too short for its borders is refused, and the error gives 
 }
 
 test "a piece's number is refused outside its limits, and the error gives them" with scenarios {
-  (option, least, most) = each(("--border", 4, 1000), ("--length", 2, 250000))
+  (option, least, most) = each(("--border", 4, 1000), ("--length", 2, 250000), ("--sett", 1, 200))
   value = each("{least - 1}", "{most + 1}", "0", "-7", "9".repeat(30), "-{"9".repeat(30)}")
   with_tool(() => check_refused("{option} {value}", "{option} must be {least} to {most}"))
 }
@@ -461,6 +463,38 @@ test "so does the shortest, and one that's a row either side of whole repeats" w
   length = each(2, 3, 11, 12, 13, 23, 24, 25)
   border = each(0, 4, 7)
   with_tool(() => check_piece("ADA", 50, length, border))
+}
+
+test "a sett adds only what I'd work out by hand from the printed directions" (
+  places: ShortName,
+  field_width: FieldWidth,
+  field_length: FieldLength?,
+  border: SmallBorder?,
+  sett: Sett,
+) with scenarios {
+  both_borders = 2 * (border else 0)
+  var arguments = "{name_from(places)} -w {field_width + both_borders}"
+  if border is some(threads) { arguments.add(" --border {threads}") }
+  if field_length is some(rows) { arguments.add(" --length {rows + both_borders}") }
+  with_tool(() => {
+    plain = run_command(arguments).stdout
+    added = by_hand.supplies(weaver.thread_loom(plain).shafts, weaver.row_order(plain).size, sett)
+    expect run_command("{arguments} --sett {sett}")
+      == CommandResult { exit_code: 0, stdout: plain.replace("\nSaved ", "\n{added}\n\nSaved ") }
+  })
+}
+
+test "--help explains a piece's options, with their limits" with scenarios {
+  (option, limits) = each(
+    ("--border THREADS", "(4 to 1000"),
+    ("--length ROWS", "(2 to 250000"),
+    ("--sett THREADS", "(1 to 200"),
+  )
+  with_tool(() => {
+    expect run_command("--help").stdout
+      .lines()
+      .any(line => line.contains(option) and line.contains(limits))
+  })
 }
 
 test "two runs at once leave the draft and the cloth of just one" with scenarios {

@@ -1,6 +1,7 @@
 // The text that the command prints.
 import unicode
 import ./compare { Design, Trial, Verdict }
+import ./estimate { Estimate }
 import ./loom { Block }
 import ./mapping { Mapping }
 import ./phrase { Phrase }
@@ -60,11 +61,11 @@ fn remedy(trials: [Trial]) -> Remedy {
 }
 
 // The chosen draft, with all that's needed to weave it.
-pub fn instructions(phrase: Phrase, design: Design, piece: Piece) -> Text {
+pub fn instructions(phrase: Phrase, design: Design, piece: Piece, estimate: Estimate?) -> Text {
   key = wording.key(design.mapping, phrase).join("\n")
   tables = repeat_tables(phrase, design).join("\n")
-  directions = wording.directions(piece).join("\n")
-  "{key}\n\n{tables}\n{directions}\n{tie_up()}\n"
+  directions = wording.directions(piece) + [tie_up()] + wording.supplies(estimate)
+  "{key}\n\n{tables}\n{directions.join("\n")}\n"
 }
 
 fn tie_up() -> Text {

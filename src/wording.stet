@@ -1,5 +1,6 @@
 // What a draft says to the weaver, in words that the report and the pictures share.
 import unicode
+import ./estimate { Estimate }
 import ./loom { Block }
 import ./mapping { Mapping }
 import ./motif { Thread }
@@ -90,6 +91,20 @@ fn sequence(layout: Layout, total: Size) -> Text {
 fn span(first: Int, last: Int) -> Text {
   if first == last { "{first}" } else { "{first}-{last}" }
 }
+
+// A blank line and then the estimate, or nothing if there isn't one.
+pub fn supplies(estimate: Estimate?) -> List<Text> {
+  needs = estimate else return []
+  [
+    "",
+    "Size on the loom: {decimal(needs.width_tenths)} by {decimal(needs.length_tenths)} in.",
+    "Heddles on shafts 1 to 4: {needs.heddles.map(count => "{count}").join(", ")}.",
+    "Warp: {needs.threads} threads of {needs.thread_inches} in, {needs.warp_yards} yd.",
+    "Pattern yarn and tabby: {needs.weft_yards} yd of each.",
+  ]
+}
+
+fn decimal(tenths: Int) -> Text { "{tenths / 10}.{tenths % 10}" }
 
 // Hebrew or Arabic would turn its line around, and stand above the wrong shafts. An invisible mark
 // after each letter keeps it in its place.
