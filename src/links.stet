@@ -141,7 +141,7 @@ pub spec fn skips_least(steps: [Step], anchors: [Thread], layout: Layout, max_sk
 // routes that there's room to follow. If no steps keep to the limit, they're those that come
 // closest.
 pub fn choose(anchors: [Thread], layout: Layout, max_skip: Int) -> List<Step> {
-  require anchors.size >= 2
+  require anchors.size >= 2, layout.holds_repeat()
   proved require layout.motif_size == motif.size_with_links(anchors)
   claim result.size == anchors.size - 1
   claim skips_least(result, anchors, layout, max_skip)

@@ -90,7 +90,7 @@ proof fn zigzag_is_in_warp(
   first: Int,
   last: Int,
 ) {
-  require layout.spreads(motif, threads), is_zigzag(motif, first, last)
+  require layout.holds_repeat(), layout.spreads(motif, threads), is_zigzag(motif, first, last)
 
   spec start = place_in_warp(layout, first, last)
   claim is_zigzag(threads, start, start + reach(layout, first, last) - 1)
@@ -104,7 +104,7 @@ proof fn zigzag_is_in_motif(
   last: Int,
   limit: Int,
 ) {
-  require layout.spreads(motif, threads), is_zigzag(threads, first, last)
+  require layout.holds_repeat(), layout.spreads(motif, threads), is_zigzag(threads, first, last)
   require keeps_to(motif, layout, limit), not is_zigzag(motif, 0, motif.size - 1)
   claim last - first + 1 <= limit
 

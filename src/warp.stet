@@ -79,6 +79,8 @@ pub fn Layout.fill(self, motif: [Thread]) -> List<Thread> {
     edges_match(self, at)
   }
 
+  prove every at in @period()..@width { @source(at) == @source(at - @period()) }
+
   List.filled_by(@width, at => motif[@source(at)])
 }
 

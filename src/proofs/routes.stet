@@ -54,6 +54,7 @@ spec fn keeps_to_until(threads: [Thread], layout: Layout, limit: Int, end: Int) 
 
 proof fn tally_so_far(threads: [Thread], layout: Layout, max_skip: Int, limit: Int, end: Int) {
   require alternates(threads), threads.size == layout.motif_size, 1 <= end < threads.size
+  require layout.holds_repeat()
 
   spec tally = tally_of(threads[..end + 1], layout, max_skip)
   claim tally.is_open_at(threads, end)
@@ -67,6 +68,7 @@ proof fn tally_so_far(threads: [Thread], layout: Layout, max_skip: Int, limit: I
 
 proof fn tally_is_right(threads: [Thread], layout: Layout, max_skip: Int, limit: Int) {
   require alternates(threads), threads.size == layout.motif_size, max_skip <= limit
+  require layout.holds_repeat()
   claim (tally_of(threads, layout, max_skip).final_skip() <= limit)
     == skips.keeps_to(threads, layout, limit)
 

@@ -94,7 +94,7 @@ proof fn route_threads_motif(search: Search, steps: [Step], gaps: Int) {
 }
 
 proof fn final_skip_is_right(search: Search, steps: [Step], limit: Int) {
-  require search.anchors.size >= 2, search.max_skip <= limit
+  require search.anchors.size >= 2, search.max_skip <= limit, search.layout.holds_repeat()
   require search.layout.motif_size == motif.size_with_links(search.anchors)
 
   spec threads = motif.linked(search.anchors, steps)
@@ -105,7 +105,7 @@ proof fn final_skip_is_right(search: Search, steps: [Step], limit: Int) {
 }
 
 proof fn least_tally_skips_least(search: Search, steps: [Step]) {
-  require search.anchors.size >= 2
+  require search.anchors.size >= 2, search.layout.holds_repeat()
   require search.layout.motif_size == motif.size_with_links(search.anchors)
   require every other: List<Step> { search.final_skip(steps) <= search.final_skip(other) }
   claim skips_least(steps, search.anchors, search.layout, search.max_skip)
