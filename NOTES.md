@@ -34,7 +34,7 @@ None.
 - If a mapping puts every letter on one shaft, or on two neighboring ones, two threads are added after the last letter, to tie the pattern yarn down.
 - A mirror turns on a single thread, which isn't doubled. So there's always a skip of at least 3.
 - Whole repeats are centered, and the pattern carries on to each edge of the field. No selvedge threads are added.
-- A border takes its threads from each side of the width, and they count as added. The rest are the field, which gets the threading, scores, skips and chosen mapping of a square cloth of its own width. So a very short piece may not have a skip as long as its mapping's line gives.
+- A border takes its threads from each side of the width, and they count as added. The rest are the field, which gets the threading, scores, skips and chosen mapping of a square cloth of its own width. That square's longest skip is the one in rule 12. A very short piece may lack the row that has it, until a border adds that row.
 - Going outward, a border steps around the ring 1-2-3-4 the way the field's outermost two threads were heading.
 - A length counts pattern rows, borders included, and is one less than the width by default. The rows are those that the chosen repeat and the border would give on a warp of one thread more than the length. If no whole repeat fits, half the field's rows, rounded down, come from the repeat's end, and the rest from its start.
 - The "Thread columns" and "Weave rows" lines cover the field alone. Each border has its own line, with its first four shafts from the left, or its first four rows. The tabby begins after the piece's first row, whether that's border or field.

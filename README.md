@@ -44,19 +44,25 @@ With `--sett`, the last command above adds these lines, in print and in draft.sv
 The amounts are for one piece on a warp of its own, with nothing more for shrinkage or samples.
 
 ## What's proved
-The proofs begin once your phrase's letters have been found, and end at the chosen draft or advice, before it's printed or drawn. They cover the runs that finish, and don't rule out a panic or running out of memory.
+The proofs begin once your phrase's letters have been found, and end at the planned piece or the advice, before it's printed or drawn. They cover the runs that finish, and don't rule out a panic or running out of memory.
 
-For any draft that's accepted:
-- Odd and even shafts alternate across the whole warp, at mirrors and repeats too.
-- The warp is exactly as wide as you asked. It holds the phrase and its mirror image, and the rest repeats them out to both edges.
-- An odd width reads the same from either edge, and so does an even one without its last thread.
+Each mapping is judged by a draft of the field, which is a square as wide as the warp between the borders. For any draft that's accepted:
+- Odd and even shafts alternate across the whole field, at mirrors and repeats too.
+- The field is exactly as wide as you asked, less both borders. It holds the phrase and its mirror image, and the rest repeats them out to both edges.
+- A field of odd width reads the same from either edge, and so does an even one without its last thread.
 - The phrase's threads, apart from those marked as added, are its letters: each once, in order, and on the shaft that the mapping gives it.
 - It has one added thread for each pair of neighboring letters that don't alternate, and two more to turn on if all its letters fall within one block. It has no others.
 - Each row leaves down the shafts of two neighboring threads, taken in order, and lifts the other two.
 - The pattern yarn never skips more than your limit, on the face or the back. That's checked on every run, by a measure that's proved to give exactly the longest skip.
 
+For the piece that's planned from a draft:
+- Its warp is the draft's, whatever the length, between two borders of the size that you asked. Their threads are marked as added, and go on around the ring without turning back.
+- Odd and even shafts alternate across the whole warp, borders included. If the field reads the same from either edge, so does the warp.
+- No skip, in any row, is longer than the draft's longest.
+- It has as many rows as you asked. At the default length, each follows from two neighboring threads of the whole warp, as above. Which rows it has at other lengths is only tested.
+
 For any mapping that's rejected:
-- If it's for the width, the width that it gives is more than yours, and is exactly what those threads and their mirror image take.
+- If it's for the width, the width that it gives is more than yours, and is exactly what those threads, their mirror image and both borders take.
 - If it's for a skip, no choice of shafts for its linking threads keeps to your limit, and the skip that it gives is the longest one in the choice that comes closest. Adding more threads, or moving the added thread that a mirror turns on, isn't among those choices.
 
 Every mapping is tried, and each one that's accepted gets the score of its own draft's rows. The chosen one is the first with the highest score, and you're refused only if they were all rejected.
@@ -73,6 +79,7 @@ Each mapping gets the shafts for its linking threads that score highest within y
 - That its time and memory keep in step with the phrase's length.
 - The printed text and cloth.svg. A simulated weaver follows the directions, tabby rows included, and has to get sound cloth that matches the picture. Its phrases have spaces, punctuation, digits, accents and other alphabets. Letters that are read from right to left are marked so as to stay in their columns, but a terminal may ignore the marks, so go by draft.svg.
 - draft.svg. Its threading, tie-up, rows, drawdown, directions, key, numbers and shaded mirrors are read back, and the sheet alone has to weave the printed cloth. The tests read both pictures' markup, so nothing checks their colors or that the text fits in your fonts.
+- That your border and length reach the piece, and its printed lines. The threading and rows that they give are compared with a plan that's made a thread at a time, and then woven and compared with cloth.svg. The mapping lines have to be those of a square cloth as wide as the field.
 - That both keys have every thread's letter or digit once, on its shaft.
 - That the width or limit that you're advised to use works.
 - Saving. A draft is never left beside another run's cloth when two runs overlap, or when one is killed, loses power or meets a failing disk.

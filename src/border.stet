@@ -1,10 +1,32 @@
 // Frames a field of pattern in twill.
 import ./loom { Step }
-import ./motif { Thread }
+import ./motif { Thread, alternates }
+import ./warp { is_mirrored }
+
+// The threads are the field, with `size` added ones on each side. No border thread goes back to the
+// shaft of the thread that's two further in, so if they alternate, they keep going around the ring.
+pub spec fn frames(threads: [Thread], field: [Thread], size: Int) -> Bool {
+  size >= 0
+    and field.size >= 2
+    and threads.size == field.size + 2 * size
+    and every at, thread in threads {
+      if at < size {
+        thread.letter is none and thread.shaft != threads[at + 2].shaft
+      } else if at >= size + field.size {
+        thread.letter is none and thread.shaft != threads[at - 2].shaft
+      } else {
+        thread == field[at - size]
+      }
+    }
+}
 
 // The field, with a border of `size` added threads on each side.
 pub fn frame(field: [Thread], size: Size) -> List<Thread> {
   require field.size >= 2
+  proved require alternates(field)
+  claim frames(result, field, size)
+  claim alternates(result)
+  claim if is_mirrored(field) { is_mirrored(result) }
 
   last = field.size - 1
   List.filled_by(field.size + 2 * size, at => {

@@ -11,14 +11,19 @@ pub type Draft {
 }
   claim alternates(@threads)
   claim @layout.holds_repeat()
+    and @layout.spreads(@threads[@layout.lead()..][..@layout.motif_size], @threads)
   claim @threads.size == @layout.width and @rows.size == @threads.size - 1
-  // Row n shows its yarn over threads n and n + 1, so a diagonal runs from corner to corner. It
-  // lifts both of the other shafts.
-  claim every at, row in @rows {
+  claim are_drawn_in(@rows, @threads)
+
+// Row n shows its yarn over threads n and n + 1, so a diagonal runs from corner to corner. It
+// lifts both of the other shafts.
+pub spec fn are_drawn_in(rows: [Block], threads: [Thread]) -> Bool {
+  rows.size == threads.size - 1 and every at, row in rows {
     every shaft in 1..=4 {
-      row.lifts(shaft) == (shaft != @threads[at].shaft and shaft != @threads[at + 1].shaft)
+      row.lifts(shaft) == (shaft != threads[at].shaft and shaft != threads[at + 1].shaft)
     }
   }
+}
 
 pub fn Draft.new(layout: Layout, motif: [Thread]) -> Draft {
   require motif.size == layout.motif_size, layout.holds_repeat()
@@ -34,6 +39,7 @@ pub fn Draft.new(layout: Layout, motif: [Thread]) -> Draft {
 pub fn rows_for(threads: [Thread]) -> List<Block> {
   require threads.size > 0
   proved require alternates(threads)
+  claim are_drawn_in(result, threads)
 
   List.filled_by(threads.size - 1, at => loom.block_of(threads[at].shaft, threads[at + 1].shaft))
 }

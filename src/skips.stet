@@ -1,6 +1,8 @@
 // Proves that a motif tells how long the cloth's skips will be, before it's mirrored and repeated.
-// The search for links relies on that. Nothing here runs.
-import ./draft { Draft, is_skip }
+// The search for links relies on that. It also proves that a border lengthens no skip. Nothing here
+// runs.
+import ./border { frames }
+import ./draft { Draft, is_skip, skips_at_most }
 import ./loom { Block }
 import ./motif { Thread, alternates, crosses_ring }
 import ./warp { Layout }
@@ -49,6 +51,28 @@ pub proof fn motif_decides(draft: Draft, motif: [Thread], limit: Int) {
       prove is_zigzag(draft.threads, from, to - 1)
       zigzag_is_in_motif(draft.layout, motif, draft.threads, from, to - 1, limit)
     }
+  }
+}
+
+pub proof fn border_lengthens_none(draft: Draft, threads: [Thread], border: Int) {
+  require frames(threads, draft.threads, border), alternates(threads)
+  claim every limit: Int, row: Block {
+    if draft.keeps_to(limit) { skips_at_most(threads, row, limit) }
+  }
+
+  // Any draft has a skip of two threads.
+  zigzag_is_skip(draft, 0, 1)
+  prove every limit: Int, row: Block, from: Int, to: Int {
+    if draft.keeps_to(limit) and is_skip(threads, row, from, to) and to - from > 2 {
+      to - from <= limit
+    }
+  } by {
+    // A longer one turns back on itself, which a border never does, so it's all in the field.
+    prove is_zigzag(threads, from, to - 1)
+    prove threads[from].shaft == threads[from + 2].shaft
+      and threads[to - 1].shaft == threads[to - 3].shaft
+    prove border <= from and to <= border + draft.threads.size
+    zigzag_is_skip(draft, from - border, to - 1 - border)
   }
 }
 
