@@ -61,6 +61,8 @@ For the piece that's planned from a draft:
 - No skip, in any row, is longer than the draft's longest.
 - It has as many rows as you asked. At the default length, each follows from two neighboring threads of the whole warp, as above. Which rows it has at other lengths is only tested.
 
+With a sett, each shaft gets exactly as many heddles as the piece has threads on it, and they add up to its width. The size and the yarn are exactly as described above, rounding included.
+
 For any mapping that's rejected:
 - If it's for the width, the width that it gives is more than yours, and is exactly what those threads, their mirror image and both borders take.
 - If it's for a skip, no choice of shafts for its linking threads keeps to your limit, and the skip that it gives is the longest one in the choice that comes closest. Adding more threads, or moving the added thread that a mirror turns on, isn't among those choices.
@@ -80,6 +82,7 @@ Each mapping gets the shafts for its linking threads that score highest within y
 - The printed text and cloth.svg. A simulated weaver follows the directions, tabby rows included, and has to get sound cloth that matches the picture. Its phrases have spaces, punctuation, digits, accents and other alphabets. Letters that are read from right to left are marked so as to stay in their columns, but a terminal may ignore the marks, so go by draft.svg.
 - draft.svg. Its threading, tie-up, rows, drawdown, directions, key, numbers and shaded mirrors are read back, and the sheet alone has to weave the printed cloth. The tests read both pictures' markup, so nothing checks their colors or that the text fits in your fonts.
 - That your border and length reach the piece, and its printed lines. The threading and rows that they give are compared with a plan that's made a thread at a time, and then woven and compared with cloth.svg. The mapping lines have to be those of a square cloth as wide as the field.
+- That a sett changes nothing else in the printed text, and that its lines are right for the threads and rows that you're told to use.
 - That both keys have every thread's letter or digit once, on its shaft.
 - That the width or limit that you're advised to use works.
 - Saving. A draft is never left beside another run's cloth when two runs overlap, or when one is killed, loses power or meets a failing disk.

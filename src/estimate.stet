@@ -21,7 +21,32 @@ pub data Estimate {
   weft_yards: Int,  // Of pattern yarn, and as much again of tabby.
 }
 
+// The amount is enough for numerator / denominator, and one less wouldn't be.
+spec fn is_rounded_up(amount: Int, numerator: Int, denominator: Int) -> Bool {
+  (amount - 1) * denominator < numerator <= amount * denominator
+}
+
+// count / sett is at most half a tenth below this many tenths, or less than that above.
+spec fn is_nearest_tenth(tenths: Int, count: Int, sett: Int) -> Bool {
+  (2 * tenths - 1) * sett <= 20 * count < (2 * tenths + 1) * sett
+}
+
 pub fn of(piece: Piece, sett: Sett) -> Estimate {
+  spec width = piece.threads.size
+  spec length = piece.rows.size
+  claim is_nearest_tenth(result.width_tenths, width, sett)
+  claim is_nearest_tenth(result.length_tenths, length, sett)
+  claim result.heddles.size == 4 and every at, count in result.heddles {
+    count == piece.threads.count(thread => thread.shaft == at + 1)
+  }
+
+  claim is_rounded_up(result.thread_inches - 36, 11 * length, 10 * sett)
+  claim is_rounded_up(result.warp_yards, width * result.thread_inches, 36)
+  claim is_rounded_up(result.weft_yards, 11 * length * width, 10 * sett * 36)
+
+  // No thread is left without a heddle, and no heddle is left over.
+  claim result.threads == width and result.heddles.sum() == width
+
   (threads, rows) = (piece.threads.size, piece.rows.size)
   thread_inches = yarn_inches(rows, sett) + waste_inches
   Estimate {
