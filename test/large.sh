@@ -36,3 +36,21 @@ code=0
 [ "$code" = 1 ] || { echo "expected exit code 1, but got $code"; exit 1; }
 expect_count err 'shorten the phrase' 1
 expect_count err '--width' 0
+
+# The largest piece, with the most A's that fit its field, at the sett that takes the most yarn.
+phrase=$(awk 'BEGIN { for (i = 0; i < 61999; i++) printf "A" }')
+"$PROGRAM" "$phrase" --width 250000 --border 1000 --length 250000 --sett 1 > out
+expect_count coverlet/cloth.svg '<use ' 250000
+for sheet in out coverlet/draft.svg; do
+  expect_count $sheet 'in turn: 1000 ' 4
+  expect_count $sheet 'Warp: 250000 threads of 275036 in, 1909972223 yd\.' 1
+  expect_count $sheet 'Pattern yarn and tabby: 1909722223 yd of each\.' 1
+done
+
+# With one more, the borders take the needed width over the limit. Only the rejections may give it.
+code=0
+"$PROGRAM" "${phrase}A" --width 250000 --border 1000 > out 2> err || code=$?
+[ "$code" = 1 ] || { echo "expected exit code 1, but got $code"; exit 1; }
+expect_count out 'needs a width of 250001' 18
+expect_count err 'shorten the phrase' 1
+expect_count err '250001' 0
