@@ -67,10 +67,12 @@ pub proof fn border_lengthens_none(draft: Draft, threads: [Thread], border: Int)
       to - from <= limit
     }
   } by {
-    // A longer one turns back on itself, which a border never does, so it's all in the field.
+    // A longer one turns back on itself at both of its ends.
     prove is_zigzag(threads, from, to - 1)
     prove threads[from].shaft == threads[from + 2].shaft
       and threads[to - 1].shaft == threads[to - 3].shaft
+
+    // A border never turns back, so the whole skip is in the field.
     prove border <= from and to <= border + draft.threads.size
     zigzag_is_skip(draft, from - border, to - 1 - border)
   }
