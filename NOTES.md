@@ -1,7 +1,7 @@
 # Notes
 
 ## Open questions about the spec
-None.
+What should happen if I name a mapping that's rejected? The ticket for --mapping doesn't say. Weaving it would break rule 3 or 4, and weaving another would give me a key that I didn't ask for. So for now I'm refused, and told what that mapping needs.
 
 ## Rules that must always hold
 1. Odd and even shafts alternate across my whole warp, at mirrors and repeats too.
@@ -9,7 +9,7 @@ None.
 3. The pattern yarn never skips more threads than my limit, on either side of the cloth.
 4. The warp is as wide as I asked, and holds my whole phrase and its mirror image.
 5. The order of the rows follows from the threading.
-6. I get the clearest mapping that wasn't rejected, and I'm refused only if they all were.
+6. If I name a mapping, I get that one and no other, however low its score, and I'm refused only if it was rejected. Otherwise I get the clearest mapping that wasn't rejected, and I'm refused only if they all were.
 7. If I weave what the draft says, I get the cloth in the picture.
 8. A phrase with characters such as ﬃ, Ⅷ or Ａ gives the same printed text, threading and rows as its plain spelling.
 9. Every letter or digit that has a thread is in the key exactly once, on that thread's shaft, both in print and in draft.svg.
@@ -17,6 +17,8 @@ None.
 11. The length and sett never change the mapping lines or the threading, so pieces of different lengths can share one warp.
 12. A border never breaks the alternation or lengthens the longest skip.
 13. The heddle counts are exactly those of the threads that I'm told to thread.
+14. Naming a mapping changes nothing in the 18 mapping lines but the `<- chosen` mark.
+15. Naming the mapping that I'd get anyway gives exactly the same text and pictures as naming none.
 
 ## Other rules
 - Spaces, punctuation and symbols get no thread, and a phrase with nothing else is refused.
@@ -26,7 +28,7 @@ None.
 - Case is ignored, and a letter with an accent goes with its plain one. Digits go with A to J. Any other letter, such as Ø or Я, takes a place in the alphabet by its Unicode number. A Korean syllable goes with its first consonant.
 - A width is in warp threads. An even one can't be mirrored exactly, and has its extra thread on the right of the field.
 - A width is 1 to 250000, a border 4 to 1000, a length 2 to 250000 and a sett 1 to 200. A length that's given is also at least twice the border, plus 2. Any other value is a bad command line: the error gives the limit, nothing else is printed and no file is touched.
-- Every needed width includes both borders. A rejection may show one over 250000. If they all do, the command exits with 1, and advises a shorter phrase, even where a narrower border would also do.
+- Every needed width includes both borders. A rejection may show one over 250000. If they all do, or the named mapping's does, the command exits with 1, and advises a shorter phrase, even where a narrower border would also do.
 - A skip on the back counts, just as one on the face does.
 - Clarity is a score that favors blocks of four threads or more, with all four blocks in even use. A phrase of over 12 letters may miss its very best threading.
 - No extra threads are added to break up a long skip. The mapping is rejected.
@@ -41,7 +43,9 @@ None.
 - A sett adds the size on the loom, the heddles and the yarn, all with borders included.
 - cloth.svg shows the whole piece. draft.svg draws one whole repeat, however short the piece, and has the printed lines on borders, size, heddles and yarn within its page.
 - A mapping is also rejected if the field can't hold its phrase and mirror image, or the borders leave no field.
-- Of mappings with the same score, the first in the printed list wins.
+- Of mappings with the same score, the first in the printed list wins, unless another is named.
+- A mapping is named exactly as the list prints it. Any other name is a bad command line: the error lists the 18 names, nothing else is printed and no file is touched.
+- If the named mapping is rejected, the 18 lines are printed with none marked, and the command exits with 1. The advice is for that mapping, whatever the others need.
 - After its letters from A to Z, each line of the key has the phrase's other letters and digits on that shaft, accented ones included. Each is written as its thread is labeled, after one space, in order of first use. Labels that differ only invisibly, as by the non-joiner in a Persian name, count as one letter. draft.svg has the same key, whole and within its page.
 - The draft reads from left to right and from top to bottom, and its tie-up shows the shafts that rise. That goes for Hebrew and Arabic too, so the printed tables and both keys have an invisible left-to-right mark after each of their letters.
-- A run replaces the pictures in its folder, unless every mapping was rejected. It never leaves a draft beside another run's cloth.
+- A run replaces the pictures in its folder, unless every mapping, or the named one, was rejected. It never leaves a draft beside another run's cloth.
