@@ -28,6 +28,9 @@ pub const all: List<Mapping> =
 
 pub fn Mapping.name(self) -> Text { "{@grouping.name} {@order.shafts}" }
 
+// The mapping that has exactly this name.
+pub fn from_name(name: Str) -> Mapping? { all.first_where(each => each.name() == name) }
+
 pub fn Mapping.shaft(self, place: Place) -> Shaft {
   group = @grouping.groups[place] - '1'
   @order.shafts[group] - '0'

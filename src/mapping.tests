@@ -24,3 +24,13 @@ test "an order moves whole groups to other shafts" {
 test "there are eighteen different mappings" {
   expect Set.of(all.map(mapping => key(mapping.grouping, mapping.order))).size == 18
 }
+
+test "each mapping is found by its name" {
+  mapping = each(all)
+  expect from_name(mapping.name()) == mapping
+}
+
+test "a name has to be exact" {
+  expect from_name("zigzag 1243") == Mapping { grouping: :zigzag, order: :broken }
+  expect from_name(each("", "zigzag", "Zigzag 1243", "zigzag 1243 ", "zigzag 1342")) is none
+}
