@@ -129,6 +129,14 @@ pub fn try_all(phrase: Phrase, limits: Limits) -> List<Trial> {
   mapping.all.map(each => Trial { mapping: each, verdict: judge(each.shafts(phrase), limits) })
 }
 
+// The trials that the choice is made from. A named mapping has no rivals, so it wins however low
+// its score, and no other takes its place if it was rejected.
+pub fn contenders(trials: [Trial], named: Mapping?) -> [Trial] {
+  if named is none { return trials }
+  at = trials.find_where(trial => trial.mapping == named) else panic("every mapping is tried")
+  trials[at..at + 1]
+}
+
 // Returns the clearest of the sound trials. A tie goes to the earlier one.
 pub fn clearest(trials: [Trial]) -> Design? {
   claim if result is some(design) {

@@ -1,5 +1,5 @@
 // coverlet PHRASE --width THREADS [--border THREADS] [--length ROWS] [--sett THREADS]
-//   [--max-skip THREADS] [--out FOLDER]
+//   [--max-skip THREADS] [--mapping NAME] [--out FOLDER]
 import cli
 import io
 import printf
@@ -8,6 +8,7 @@ import ./cloth_picture
 import ./compare { Limits }
 import ./draft_picture
 import ./estimate { Sett, max_sett }
+import ./mapping { Mapping }
 import ./phrase
 import ./piece { Piece, least_length, max_length }
 import ./report
@@ -33,7 +34,10 @@ data Options {
   length: Int?,
   sett: Sett?,            // threads and pattern rows per inch, to get the size, heddles and yarn
   max_skip: Threads = 9,  // the most threads that the pattern yarn may skip
-  out: cli.File?,         // where to save the pictures (coverlet by default)
+  // weave this mapping in place of the clearest, unless it's rejected
+  // (exactly as the list prints it, and in quotes, such as "zigzag 1234")
+  mapping: Mapping?,
+  out: cli.File?,  // where to save the pictures (coverlet by default)
 }
 
 Options is cli.Cli {
@@ -43,6 +47,7 @@ Options is cli.Cli {
   length as "--length ROWS",
   sett as "--sett THREADS",
   max_skip as "-s --max-skip THREADS",
+  mapping as "--mapping NAME",
   out as "-o --out FOLDER"
 }
 
@@ -59,7 +64,7 @@ fn read_options() -> Options {
   options
 }
 
-type Failure = no_letters | all_rejected(advice: Text)
+type Failure = no_letters | rejected(advice: Text)
 
 // A draft mustn't end up beside another run's cloth. So runs take turns, and the old cloth goes
 // first, in case this run is cut short.
@@ -80,11 +85,12 @@ fn run(options: Options) {
   }
 
   trials = compare.try_all(words, limits)
-  chosen = compare.clearest(trials)
+  contenders = compare.contenders(trials, options.mapping)
+  chosen = compare.clearest(contenders)
   comparison = report.comparison(trials, chosen?.mapping)
   design = chosen else {
     io.write_stdout(comparison)
-    fail Failure.all_rejected(report.advice(trials))
+    fail Failure.rejected(report.advice(contenders))
   }
 
   piece = Piece(design.draft, options.length else (limits.width - 1), limits.border)
@@ -100,10 +106,16 @@ fn report_error(exit_code: u8, message: Str) -> u8 {
   io.report(exit_code, "coverlet: {system.unquoted_line(message)}")
 }
 
-// By itself, cli doesn't give the range for a number that's too large for an Int.
+// By itself, cli doesn't give the range for a number that's too large for an Int, or the
+// mappings' names.
 fn report_usage(error: cli.Error) -> u8 {
   if error.reason is :invalid and range_of("{error.name}") is some((least, most)) {
     return cli.report(cli.invalid("coverlet", "{error.name} must be {least} to {most}"))
+  }
+
+  if "{error.name}" == "--mapping" {
+    names = system.unquoted_line(mapping.all.map(each => "\"{each}\"").join(", "))
+    return cli.report(cli.invalid("coverlet", "--mapping must be one of {names}"))
   }
 
   cli.report(error)
@@ -121,7 +133,10 @@ fn main() -> u8 {
   options = read_options() catch e { return report_usage(e) }
   run(options) catch e {
     return match e {
-      Failure(:all_rejected(advice)) => report_error(1, "every mapping was rejected. {advice}.")
+      Failure(:rejected(advice)) => {
+        subject = options.mapping?.name() else "every mapping"
+        report_error(1, "{subject} was rejected. {advice}.")
+      }
       Failure(:no_letters) => report_error(2, "the phrase has no letters or digits")
       io.Error(error) => report_error(3, "{error}")
     }

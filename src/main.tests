@@ -497,6 +497,66 @@ test "--help explains a piece's options, with their limits" with scenarios {
   })
 }
 
+test "a named mapping is spelled out, however low its score" with scenarios {
+  (arguments, name, file) = each(
+    ("Sarah --width 337", "zigzag 1234", "runner_up.txt"),
+    ("Elizabeth --width 121", "zigzag 1234", "least_clear.txt"),
+    ("Elizabeth --width 121", "threes 1234", "winner.txt"),
+    ("'Mary Lee' --width 161 --border 9 --length 120 --sett 20", "pairs 1324", "named_piece.txt"),
+    ("'Zoë 2002' --width 121", "cycle 1234", "named_key.txt"),
+    ("Ada --width 60", "common 1324", "named_even.txt"),
+  )
+  with_tool(() => {
+    check_report("{arguments} --mapping '{name}'", file)
+    expect pictures().0 is some(draft) and draft.contains(">Mapping: {name}<")
+  })
+}
+
+test "any other name is refused, and the error lists the 18 that are printed" with scenarios {
+  name = each("zigzag", "'Zigzag 1234'", "''", "", "'zigzag 1234 '", "-zigzag")
+  names = golden("runner_up.txt").lines()[..18].map(line => "\"{name_on(line)}\"").join(", ")
+  with_tool(() => check_refused("--mapping {name}", "--mapping must be one of {names}"))
+}
+
+test "a name without its quotes is refused, since its number counts as a second phrase"
+    with scenarios {
+  with_tool(
+    () => check_refused("--mapping zigzag 1234", "too many arguments for PHRASE: expected 1")
+  )
+}
+
+fn name_on(mapping_line: Str) -> Str { mapping_line.cut_text("  ").0 }
+
+// In the first two cases another mapping is sound. In the others none is, but another needs less.
+test "a named mapping that's rejected isn't woven, and the advice is for that mapping"
+    with scenarios {
+  (options, advice) = each(
+    ("-w 21 -s 4", "Try --max-skip 5, or reword the phrase"),
+    ("-w 12", "The phrase and its mirror image need a --width of at least 13"),
+    ("-w 21 -s 2", "Try --max-skip 5, or reword the phrase"),
+    ("-w 8 --border 4", "The phrase and its mirror image need a --width of at least 21"),
+  )
+  with_tool(() => {
+    lines = run_command("Ada {options} -o unnamed").stdout.lines()[..18].join("\n")
+    write_file("coverlet/draft.svg", "old draft")
+    write_file("coverlet/cloth.svg", "old cloth")
+    expect run_command("Ada {options} --mapping 'quarters 1234'") == CommandResult {
+      exit_code: 1,
+      stdout: "{lines.replace("  <- chosen", "")}\n",
+      stderr: "coverlet: quarters 1234 was rejected. {advice}.\n",
+    }
+
+    expect pictures() == ("old draft", "old cloth")
+  })
+}
+
+test "--help explains how to name a mapping" with scenarios {
+  with_tool(() => {
+    help = run_command("--help").stdout
+    expect help.contains("--mapping NAME") and help.contains(`"zigzag 1234"`)
+  })
+}
+
 test "two runs at once leave the draft and the cloth of just one" with scenarios {
   with_tool(() => check_concurrent("Ada -w 21", "Jo -w 15"))
 }

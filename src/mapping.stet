@@ -31,6 +31,14 @@ pub fn Mapping.name(self) -> Text { "{@grouping.name} {@order.shafts}" }
 // The mapping that has exactly this name.
 pub fn from_name(name: Str) -> Mapping? { all.first_where(each => each.name() == name) }
 
+pub Mapping is Shown {
+  fn text(self) -> Text { @name() }
+}
+
+pub Mapping is FromText {
+  fn read(text: Str) -> Mapping? { from_name(text) }
+}
+
 pub fn Mapping.shaft(self, place: Place) -> Shaft {
   group = @grouping.groups[place] - '1'
   @order.shafts[group] - '0'

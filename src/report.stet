@@ -31,7 +31,7 @@ fn describe(verdict: Verdict) -> Text {
   }
 }
 
-// What the weaver could change when every mapping was rejected.
+// What the weaver could change when all of these trials were rejected.
 pub fn advice(trials: [Trial]) -> Text {
   match remedy(trials) {
     :allow_skip(skip) => "Try --max-skip {skip}, or reword the phrase"
