@@ -173,9 +173,12 @@ data Spelling {
 
 fn capitals(name: Str) -> Spelling { Spelling { typed: name, written: name, plain: name } }
 
+fn naming(named: Mapping?) -> Text { named.map(each => "--mapping '{each}'") else "" }
+
 // Runs the command, weaves what it printed, and holds the result to the spec.
-fn check_by_weaving(name: Spelling, width: Int, max_skip: Int) {
-  result = run_command("-w {width} -s {max_skip} -o woven -- {shlex.quote(name.typed)}")
+fn check_by_weaving(name: Spelling, width: Int, max_skip: Int, named: Mapping? = none) {
+  options = "-w {width} -s {max_skip} {naming(named)} -o woven"
+  result = run_command("{options} -- {shlex.quote(name.typed)}")
   expect result.exit_code == 0
 
   warp = weaver.thread_loom(result.stdout)
@@ -194,7 +197,7 @@ fn check_by_weaving(name: Spelling, width: Int, max_skip: Int) {
 
   expect cloth.size == width - 1
   for at, row in cloth { expect row[at..at + 2] == "--" }
-  check_comparison(result.stdout, cloth)
+  check_comparison(result.stdout, cloth, named)
   check_ground_and_picture(result.stdout, cloth)
 }
 
@@ -226,16 +229,19 @@ fn check_letters(name: Spelling, report: Str) {
   }
 }
 
-// The chosen line is the first with the highest score, and it gives the cloth's longest skip.
-fn check_comparison(report: Str, cloth: [Text]) {
+// The chosen line is the named one, or else the first with the highest score. It gives the cloth's
+// longest skip.
+fn check_comparison(report: Str, cloth: [Text], named: Mapping?) {
   lines = report.lines().filter(line => line.contains(" clarity "))
   scores =
     lines.filter_map(line => (try line.cut_text("clarity ").1).cut('%').0.replace(".", "").to_int())
   expect scores.size == lines.size
 
   best = scores.find_where(score => score == scores.max()) else panic("some mapping is sound")
+  name = named?.name() else name_on(lines[best])
+  chosen = lines.first_where(line => name_on(line) == name) else panic("that mapping is sound")
   skip = weaver.longest_skip(cloth)
-  expect lines[best].ends_with("longest skip {skip}  <- chosen")
+  expect chosen.ends_with("longest skip {skip}  <- chosen")
   expect report.count("<- chosen") == 1
 }
 
@@ -423,11 +429,17 @@ type FieldLength = Int where 2 <= it <= 90
 type SmallBorder = Int where 4 <= it <= 13
 
 // Runs the command for a piece, and holds it to the square cloth that's as wide as its field.
-fn check_piece(name: Str, field_width: Int, field_length: Int, border: Int) {
+fn check_piece(
+  name: Str,
+  field_width: Int,
+  field_length: Int,
+  border: Int,
+  named: Mapping? = none,
+) {
   (width, length) = (field_width + 2 * border, field_length + 2 * border)
   framing = if border == 0 { "" } else { "--border {border}" }
-  square = run_command("{name} -w {field_width}").stdout
-  result = run_command("{name} -w {width} --length {length} {framing} -o woven")
+  square = run_command("{name} -w {field_width} {naming(named)}").stdout
+  result = run_command("{name} -w {width} --length {length} {framing} {naming(named)} -o woven")
   expect result.exit_code == 0
 
   printed = result.stdout
@@ -476,12 +488,14 @@ test "a sett adds only what I'd work out by hand from the printed directions" (
   var arguments = "{name_from(places)} -w {field_width + both_borders}"
   if border is some(threads) { arguments.add(" --border {threads}") }
   if field_length is some(rows) { arguments.add(" --length {rows + both_borders}") }
-  with_tool(() => {
-    plain = run_command(arguments).stdout
-    added = by_hand.supplies(weaver.thread_loom(plain).shafts, weaver.row_order(plain).size, sett)
-    expect run_command("{arguments} --sett {sett}")
-      == CommandResult { exit_code: 0, stdout: plain.replace("\nSaved ", "\n{added}\n\nSaved ") }
-  })
+  with_tool(() => check_sett(arguments, sett))
+}
+
+fn check_sett(arguments: Str, sett: Sett) {
+  plain = run_command(arguments).stdout
+  added = by_hand.supplies(weaver.thread_loom(plain).shafts, weaver.row_order(plain).size, sett)
+  expect run_command("{arguments} --sett {sett}")
+    == CommandResult { exit_code: 0, stdout: plain.replace("\nSaved ", "\n{added}\n\nSaved ") }
 }
 
 test "--help explains a piece's options, with their limits" with scenarios {
@@ -547,6 +561,72 @@ test "a named mapping that's rejected isn't woven, and the advice is for that ma
     }
 
     expect pictures() == ("old draft", "old cloth")
+  })
+}
+
+test "naming a mapping moves only the mark, and naming the winner changes nothing" (
+  places: ShortName,
+  width: SmallWidth,
+  max_skip: Limit,
+  border: SmallBorder?,
+  named: Mapping,
+) with scenarios {
+  var arguments = "{name_from(places)} -w {width} -s {max_skip} --length 40 --sett 12"
+  if border is some(threads) { arguments.add(" --border {threads}") }
+  with_tool(() => {
+    unnamed = run_command(arguments)
+    lines = unnamed.stdout.lines()[..18]
+    if lines.first_where(line => line.ends_with("<- chosen")) is some(winner) {
+      before = pictures()
+      expect run_command("{arguments} --mapping '{name_on(winner)}'") == unnamed
+      expect pictures() == before
+    }
+
+    result = run_command("{arguments} {naming(named)}")
+    for at, line in lines {
+      is_woven = name_on(line) == named.name() and not line.contains("rejected")
+      mark = if is_woven { "  <- chosen" } else { "" }
+      expect result.stdout.lines()[at] == line.trim_suffix("  <- chosen") + mark
+    }
+
+    expect result.exit_code == if result.stdout.contains("<- chosen") { 0 } else { 1 }
+  })
+}
+
+test "a weaver who names a mapping and takes the advice gets sound cloth from its key" (
+  places: Name,
+  first_width: SmallWidth,
+  first_limit: Limit,
+  named: Mapping,
+) with scenarios {
+  name = name_from(places)
+  arguments = "{name} -s {first_limit} {naming(named)}"
+  with_tool(() => {
+    width = advised("{arguments} -w {first_width}", "at least ") else first_width
+    max_skip = advised("{arguments} -w {width}", "--max-skip ") else first_limit
+    check_by_weaving(capitals(name), width, max_skip, named)
+
+    sheet = read_file("woven/draft.svg") else panic("it was saved")
+    expect sheet.contains(">Mapping: {named}<")
+    for shaft in 1..=4 {
+      expect sheet.contains(">Shaft {shaft}: {named.letters_on(shaft)}<")
+    }
+  })
+}
+
+test "a named mapping's borders, rows and supplies are those that I'd work out by hand" (
+  places: ShortName,
+  width: FieldWidth,
+  length: FieldLength,
+  border: SmallBorder,
+  sett: Sett,
+  named: Mapping,
+) with scenarios {
+  name = "{name_from(places)} -s {width}"  // No mapping is rejected at this limit.
+  size = "-w {width + 2 * border} --length {length + 2 * border} --border {border}"
+  with_tool(() => {
+    check_piece(name, width, length, border, named)
+    check_sett("{name} {size} {naming(named)}", sett)
   })
 }
 
