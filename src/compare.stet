@@ -132,6 +132,12 @@ pub fn try_all(phrase: Phrase, limits: Limits) -> List<Trial> {
 // The trials that the choice is made from. A named mapping has no rivals, so it wins however low
 // its score, and no other takes its place if it was rejected.
 pub fn contenders(trials: [Trial], named: Mapping?) -> [Trial] {
+  claim if named is none {
+    result == trials
+  } else {
+    result.size == 1 and result[0].mapping == named and trials.has(result[0])
+  }
+
   if named is none { return trials }
   at = trials.find_where(trial => trial.mapping == named) else panic("every mapping is tried")
   trials[at..at + 1]
@@ -165,4 +171,18 @@ pub fn clearest(trials: [Trial]) -> Design? {
   }
 
   best
+}
+
+// A named mapping gets the draft and score of its own trial, and is refused only if it's rejected.
+pub proof fn named_mapping_is_chosen(phrase: Phrase, limits: Limits, trial: Trial) {
+  require try_all(phrase, limits).has(trial)
+  claim clearest(contenders(try_all(phrase, limits), trial.mapping)) == match trial.verdict {
+    :sound(draft, clarity) => Design { mapping: trial.mapping, draft, clarity }
+    :too_wide(_) | :long_skip(_) => none
+  }
+}
+
+pub proof fn naming_the_clearest_changes_nothing(phrase: Phrase, limits: Limits, design: Design) {
+  require clearest(try_all(phrase, limits)) == design
+  claim clearest(contenders(try_all(phrase, limits), design.mapping)) == design
 }

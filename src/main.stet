@@ -77,6 +77,12 @@ fn save(folder: Path, draft: Str, cloth: Str) {
 }
 
 fn run(options: Options) {
+  // The weaver never gets a draft that skips too far, or that has a key other than the named one.
+  claim before draft_picture.draw(_, drawn, _, _) {
+    drawn.draft.keeps_to(options.max_skip)
+      and (options.mapping is none or drawn.mapping == options.mapping)
+  }
+
   words = phrase.parse(options.phrase) else fail Failure.no_letters
   limits = Limits {
     width: options.width,
