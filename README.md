@@ -1,11 +1,12 @@
 # A Name in the Coverlet
 
-Hides a phrase in an overshot weave. The command maps each letter to one of four shafts, adds threads so that odd and even shafts alternate, mirrors and repeats the result, and derives the rows from that threading. It tries 18 letter mappings, rejects those that skip too far, and keeps the one with the clearest pattern.
+Hides a phrase in an overshot weave. The command maps each letter to one of four shafts, adds threads so that odd and even shafts alternate, mirrors and repeats the result, and derives the rows from that threading. It tries 18 letter mappings, rejects those that skip too far, and keeps the one with the clearest pattern, unless you name another.
 
 Build it with `stet build`, and then:
 
     tmp/main "A Name in the Coverlet" --width 161
     tmp/main "Elizabeth" --width 121 --max-skip 5 --out coverlet/elizabeth
+    tmp/main "Sarah" --width 337 --mapping "zigzag 1234"
     tmp/main "Margaret Ann 1952" --width 337 --border 12 --length 1200 --sett 24
 
 | Option | Meaning |
@@ -15,17 +16,26 @@ Build it with `stet build`, and then:
 | `--length` | How many pattern rows long the piece is, from 2 to 250000, and at least twice the border plus 2. It's one less than the width by default. It never changes the threading, so pieces of different lengths can share a warp. |
 | `--sett` | Threads per inch, and pattern rows per inch too, from 1 to 200. It adds the size, heddles and yarn to the directions. |
 | `-s`, `--max-skip` | The most threads that the pattern yarn may skip. It's 9 by default. |
+| `--mapping` | Weaves the mapping that you name in place of the clearest. |
 | `-o`, `--out` | The folder for the pictures. It's `coverlet` by default. |
 
 A pasted name is woven as it reads: "Griﬃn Ⅷ" gives the same cloth as "Griffin VIII".
 
-It prints how each mapping did and how to weave the winner, and saves two pictures:
+It prints how each mapping did and how to weave the chosen one, and saves two pictures:
 - **draft.svg** is one repeat, with its threading, tie-up, rows and drawdown, and directions for the whole piece. Each letter stands above its thread. Added threads are hollow, red and marked `+`.
 - **cloth.svg** is the whole piece, in indigo on cream.
 
 The key, in print and in draft.svg, gives each shaft's letters from A to Z, and then the phrase's other letters and digits: `Shaft 3: BCFHOX 1 5 2`.
 
-It exits with 1 if every mapping was rejected, and says what width or limit to try, or to shorten a phrase that the widest cloth can't hold. It exits with 2 for a bad command line, such as a width over 250000, and with 3 if it couldn't write its output.
+It exits with 1 if every mapping, or the one that you named, was rejected, and says what width or limit to try, or to shorten a phrase that the widest cloth can't hold. It exits with 2 for a bad command line, such as a width over 250000, and with 3 if it couldn't write its output.
+
+## Naming a mapping
+Use `--mapping` to look at a runner-up, or to weave several names from one key. Give one of the 18 names exactly as the list prints it, and in quotes, as in `--mapping "zigzag 1234"`. A name is `cycle`, `pairs`, `threes`, `quarters`, `zigzag` or `common`, then a space, and then `1234`, `1243` or `1324`. Any other is a bad command line, and the error lists all 18.
+
+The 18 lines are printed as usual, with `<- chosen` on yours, however low its score. The key, the tables, the directions and both pictures are that mapping's, and so are the lines from `--border`, `--length` and `--sett`.
+
+- If its line says that it's rejected, nothing is woven, no line is marked and your old pictures stay. You're told what that mapping needs, such as a larger `--width` or `--max-skip`.
+- A name fixes each letter's shaft. The added threads are still chosen for the field's width and your skip limit, so a sample and a wider piece can differ in those. Compare their Shaft rows before you thread.
 
 ## Size, heddles and yarn
 With `--sett`, the last command above adds these lines, in print and in draft.svg. They include the borders.
@@ -67,9 +77,11 @@ For any mapping that's rejected:
 - If it's for the width, the width that it gives is more than yours, and is exactly what those threads, their mirror image and both borders take.
 - If it's for a skip, no choice of shafts for its linking threads keeps to your limit, and the skip that it gives is the longest one in the choice that comes closest. Adding more threads, or moving the added thread that a mirror turns on, isn't among those choices.
 
-Every mapping is tried, and each one that's accepted gets the score of its own draft's rows. The chosen one is the first with the highest score, and you're refused only if they were all rejected.
+Every mapping is tried, and each one that's accepted gets the score of its own draft's rows. Unless you name one, the chosen one is the first with the highest score, and you're refused only if they were all rejected.
 
-If they were, you're never advised to use a width over 250000. You're told to shorten the phrase exactly when every mapping needs more than that.
+If you name one, it's chosen with the draft and score that it got in that comparison, and you're refused exactly when it was rejected. Naming the clearest gives the same draft as naming none. The draft that's passed on to be drawn is never another mapping's, and never skips more than your limit.
+
+If you're refused, you're never advised to use a width over 250000. You're told to shorten the phrase exactly when every mapping, or the one that you named, needs more than that. That the advice goes by the named mapping alone is only tested.
 
 ## Where "clearest" stops
 Each mapping gets the shafts for its linking threads that score highest within your limit. Up to 12 letters, the search has room for every choice. A longer phrase may have too many, and then it follows the most promising, so it can fall a little short. "The quick brown fox jumps over the lazy dog, and runs home to the old coverlet" at width 401 gets 87.0%, where 87.1% is possible. That never causes a rejection.
@@ -83,6 +95,7 @@ Each mapping gets the shafts for its linking threads that score highest within y
 - draft.svg. Its threading, tie-up, rows, drawdown, directions, key, numbers and shaded mirrors are read back, and the sheet alone has to weave the printed cloth. The tests read both pictures' markup, so nothing checks their colors or that the text fits in your fonts.
 - That your border and length reach the piece, and its printed lines. The threading and rows that they give are compared with a plan that's made a thread at a time, and then woven and compared with cloth.svg. The mapping lines have to be those of a square cloth as wide as the field.
 - That a sett changes nothing else in the printed text, and that its lines are right for the threads and rows that you're told to use.
+- That naming a mapping changes only the mark in the 18 printed lines, and that naming the clearest changes nothing in the text or the pictures. The simulated weaver and the plans by hand check named mappings too.
 - That both keys have every thread's letter or digit once, on its shaft.
 - That the width or limit that you're advised to use works.
 - Saving. A draft is never left beside another run's cloth when two runs overlap, or when one is killed, loses power or meets a failing disk.
