@@ -54,34 +54,39 @@ With `--sett`, the last command above adds these lines, in print and in draft.sv
 The amounts are for one piece on a warp of its own, with nothing more for shrinkage or samples.
 
 ## What's proved
-The proofs begin once your phrase's letters have been found, and end at the planned piece or the advice, before it's printed or drawn. They cover the runs that finish, and don't rule out a panic or running out of memory.
+The proofs cover the steps from your phrase's letters to the planned piece, or to the advice if you're refused. Finding the letters, printing and drawing are only tested. So is the code that hands each step your options and the last step's answer, except that it's proved never to pass on a draft that's over your skip limit, or under a name other than the one you gave. The proofs don't rule out a crash or running out of memory.
 
-Each mapping is judged by a draft of the field, which is a square as wide as the warp between the borders. For any draft that's accepted:
+Each mapping is judged by a draft: a square of cloth as wide as the field, which is the warp between the borders. The four shafts form a ring, 1-2-3-4 and back to 1. A linking thread is one that's added between two letters that are both on odd shafts or both on even ones.
+
+For any draft that's accepted:
 - Odd and even shafts alternate across the whole field, at mirrors and repeats too.
 - The field is exactly as wide as you asked, less both borders. It holds the phrase and its mirror image, and the rest repeats them out to both edges.
 - A field of odd width reads the same from either edge, and so does an even one without its last thread.
 - The phrase's threads, apart from those marked as added, are its letters: each once, in order, and on the shaft that the mapping gives it.
-- It has one added thread for each pair of neighboring letters that don't alternate, and two more to turn on if all its letters fall within one block. It has no others.
-- Each row leaves down the shafts of two neighboring threads, taken in order, and lifts the other two.
+- The phrase gets one linking thread wherever it needs one, and two more added threads if all its letters are on one shaft or two neighboring ones. It gets no others.
+- Each row leaves down the shafts of two neighboring threads, and lifts the other two. The first row goes by threads 1 and 2, the next by threads 2 and 3, and so on.
 - The pattern yarn never skips more than your limit, on the face or the back. That's checked on every run, by a measure that's proved to give exactly the longest skip.
 
 For the piece that's planned from a draft:
 - Its warp is the draft's, whatever the length, between two borders of the size that you asked. Their threads are marked as added, and go on around the ring without turning back.
 - Odd and even shafts alternate across the whole warp, borders included. If the field reads the same from either edge, so does the warp.
 - No skip, in any row, is longer than the draft's longest.
-- It has as many rows as you asked. At the default length, each follows from two neighboring threads of the whole warp, as above. Which rows it has at other lengths is only tested.
-
-With a sett, each shaft gets exactly as many heddles as the piece has threads on it, and they add up to its width. The size and the yarn are exactly as described above, rounding included.
+- It has as many rows as you asked. At the default length, they follow from the whole warp as a draft's do. Which rows it has at other lengths is only tested.
+- With a sett, each shaft gets exactly as many heddles as it has threads. The size and the yarn are exactly as described above, rounding included.
 
 For any mapping that's rejected:
-- If it's for the width, the width that it gives is more than yours, and is exactly what those threads, their mirror image and both borders take.
-- If it's for a skip, no choice of shafts for its linking threads keeps to your limit, and the skip that it gives is the longest one in the choice that comes closest. Adding more threads, or moving the added thread that a mirror turns on, isn't among those choices.
+- If it's for the width, its line gives exactly the width that the phrase's threads, their mirror image and both borders take, and that's more than yours.
+- If it's for a skip, no choice of shafts for its linking threads keeps to your limit, and its line gives the lowest limit that some choice would keep to. Adding more threads, or moving the added thread that a mirror turns on, isn't tried.
 
-Every mapping is tried, and each one that's accepted gets the score of its own draft's rows. Unless you name one, the chosen one is the first with the highest score, and you're refused only if they were all rejected.
+For the choice among mappings:
+- Every mapping is tried, and each one that's accepted gets the score of its own draft.
+- If you name none, the first with the highest score is chosen. None is chosen only if they were all rejected.
+- If you name one, it's chosen with that same draft and score, unless it was rejected, and then none is. Naming the clearest gives the same draft as naming none.
 
-If you name one, it's chosen with the draft and score that it got in that comparison, and you're refused exactly when it was rejected. Naming the clearest gives the same draft as naming none. The draft that's passed on to be drawn is never another mapping's, and never skips more than your limit.
-
-If you're refused, you're never advised to use a width over 250000. You're told to shorten the phrase exactly when every mapping, or the one that you named, needs more than that. That the advice goes by the named mapping alone is only tested.
+For the advice, if you're refused:
+- You're never advised to use a width over 250000.
+- You're told to shorten the phrase exactly when every mapping, or the one that you named, needs more than that with your borders.
+- Which width or limit you're told to try is only tested.
 
 ## Where "clearest" stops
 Each mapping gets the shafts for its linking threads that score highest within your limit. Up to 12 letters, the search has room for every choice. A longer phrase may have too many, and then it follows the most promising, so it can fall a little short. "The quick brown fox jumps over the lazy dog, and runs home to the old coverlet" at width 401 gets 87.0%, where 87.1% is possible. That never causes a rejection.
@@ -97,5 +102,5 @@ Each mapping gets the shafts for its linking threads that score highest within y
 - That a sett changes nothing else in the printed text, and that its lines are right for the threads and rows that you're told to use.
 - That naming a mapping changes only the mark in the 18 printed lines, and that naming the clearest changes nothing in the text or the pictures. The simulated weaver and the plans by hand check named mappings too.
 - That both keys have every thread's letter or digit once, on its shaft.
-- That the width or limit that you're advised to use works.
+- That following the advice gets you a cloth, and that it's for the mapping that you named, if any. It may take two tries: the advised width makes room for the phrase, but you may then be told to raise your skip limit.
 - Saving. A draft is never left beside another run's cloth when two runs overlap, or when one is killed, loses power or meets a failing disk.
