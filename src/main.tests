@@ -1,6 +1,9 @@
 // These tests run the real main on a simulated machine.
+import file_details
 import shlex
-import server/scenarios { CommandResult, check_concurrent, run_command, read_file, write_file }
+import server/scenarios {
+  CommandResult, check_concurrent, main_host, run_command, read_file, write_file,
+}
 import ./by_hand
 import ./weaver
 
@@ -666,5 +669,49 @@ test "a run that's cut short never leaves a draft beside another run's cloth" wi
     left = pictures()
     expect left == before or left == (before.0, none) or left == (wanted.0, none) or left == wanted
     if result.exit_code == 0 { expect left == wanted }
+  })
+}
+
+fn set_mode(path: Path, mode: Int) {
+  main_host().run_function(() => file_details.chmod(path, mode))
+}
+
+fn mode_of(path: Path) -> Int? {
+  main_host().run_function(() => file_details.metadata(path, follow: false)?.mode)
+}
+
+test "a run that's refused for write-protected pictures leaves them both" with scenarios {
+  with_tool(() => {
+    expect run_command("Ann -w 61").exit_code == 0
+    set_mode("coverlet/draft.svg", 0o444)
+    set_mode("coverlet/cloth.svg", 0o444)
+    before = pictures()
+    expect run_command("Bob -w 61") == CommandResult {
+      exit_code: 3,
+      stderr: "coverlet: \"coverlet/draft.svg\": access is denied\n",
+    }
+
+    expect pictures() == before
+  })
+}
+
+test "a run that's refused for a folder in the draft's place leaves the cloth" with scenarios {
+  with_tool(() => {
+    write_file("coverlet/draft.svg/note.txt", "kept\n")
+    write_file("coverlet/cloth.svg", "<svg/>\n")
+    for (options, named) in [("", "draft.svg"), ("--out coverlet/cloth.svg", "cloth.svg")] {
+      result = run_command("Bob --width 61 {options}")
+      expect result.exit_code == 3 and result.stdout == "" and result.stderr.contains(named)
+      expect read_file("coverlet/cloth.svg") == "<svg/>\n"
+    }
+  })
+}
+
+test "a private cloth stays private" with scenarios {
+  with_tool(() => {
+    expect run_command("Ann -w 61").exit_code == 0
+    set_mode("coverlet/cloth.svg", 0o600)
+    expect run_command("Bob -w 61").exit_code == 0
+    expect mode_of("coverlet/cloth.svg") == 0o600
   })
 }
