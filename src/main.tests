@@ -715,3 +715,75 @@ test "a private cloth stays private" with scenarios {
     expect mode_of("coverlet/cloth.svg") == 0o600
   })
 }
+
+// What a run may find under a picture's name.
+table Occupant      | mode: Int? | is_refused: Bool {
+  nothing           | none       | false
+  private           | 0o600      | false
+  shared_with_group | 0o664      | false
+  write_only        | 0o200      | false
+  protected         | 0o444      | true
+  sealed            | 0o000      | true
+  empty_folder      | none       | true
+  full_folder       | none       | true
+}
+
+fn Occupant.put_at(self, path: Path) {
+  match self {
+    :nothing => {}
+    :private | :shared_with_group | :write_only | :protected | :sealed =>
+      write_file("{path}", "old")
+    :empty_folder => main_host().run_function(() => io.make_folders(path))
+    :full_folder => write_file("{path}/note.txt", "kept")
+  }
+
+  if @mode is some(mode) { set_mode(path, mode) }
+}
+
+// Every name on the disk, with its identity, size, time, mode and contents.
+fn all_files() -> List<(Text, io.Stat?, Int?, Text?)> {
+  main_host().run_function(() => io.walk(".", _ => true)).map(entry => {
+    // A folder's time changes when a temporary file comes and goes.
+    stat = if entry.stat.kind == :folder { none } else { some(entry.stat) }
+    (entry.name, stat, mode_of(entry.path), read_file(entry.name))
+  })
+}
+
+test "whatever is in the pictures' places, a run replaces both in their modes, or changes nothing"
+    with scenarios {
+  places: List<(Path, Occupant)> = [
+    ("coverlet/draft.svg", each(Occupant.all)),
+    ("coverlet/cloth.svg", each(Occupant.all)),
+  ]
+  with_tool(() => {
+    main_host().run_function(() => io.make_folders("coverlet"))
+    for (path, occupant) in places { occupant.put_at(path) }
+    before = all_files()
+    result = run_command("Bob -w 21")
+    if places.first_where(((_, occupant)) => occupant.is_refused) is some((path, _)) {
+      expect all_files() == before
+      expect result.exit_code == 3 and result.stdout == ""
+      expect result.stderr.lines().size == 1 and result.stderr.contains("{path}")
+    } else {
+      expect result.exit_code == 0
+      expect main_host().run_function(() => io.list_names("coverlet")) == ["cloth.svg", "draft.svg"]
+      for (path, occupant) in places {
+        expect read_file("{path}") is some(picture) and picture.contains("<title>Bob: ")
+        expect mode_of(path) == (occupant.mode else 0o644)
+      }
+    }
+  })
+}
+
+test "a run that runs out of room changes nothing, so a private cloth stays private"
+    with scenarios {
+  room = each(0..13) * 1000  // The two pictures take about 10,000 bytes.
+  with_tool(() => {
+    expect run_command("Ann -w 21").exit_code == 0
+    set_mode("coverlet/cloth.svg", 0o600)
+    before = all_files()
+    main_host().edit_disk(disk => { disk.free_bytes = room })
+    if run_command("Bob -w 21").exit_code != 0 { expect all_files() == before }
+    expect mode_of("coverlet/cloth.svg") == 0o600
+  })
+}
