@@ -716,6 +716,37 @@ test "a private cloth stays private" with scenarios {
   })
 }
 
+fn make_link(target: Path, at: Path) {
+  main_host().run_function(() => file_details.make_symlink(target, at))
+}
+
+test "pictures that I've kept, and linked to, aren't overwritten" with scenarios {
+  with_tool(() => {
+    expect run_command("Ann -w 61").exit_code == 0
+    before = pictures()
+    for name in ["draft.svg", "cloth.svg"] {
+      main_host().run_function(() => io.rename("coverlet/{name}", "coverlet/ann-{name}"))
+    }
+
+    make_link("ann-draft.svg", "coverlet/draft.svg")
+    make_link("ann-cloth.svg", "coverlet/cloth.svg")
+    result = run_command("Bob -w 61")
+    expect (read_file("coverlet/ann-draft.svg"), read_file("coverlet/ann-cloth.svg")) == before
+    expect result.exit_code == 3 and result.stdout == "" and result.stderr.contains("draft.svg")
+  })
+}
+
+test "the folder itself may be a link" with scenarios {
+  (link, options): (Path, Text) = each(("coverlet", ""), ("latest", "-o latest"))
+  with_tool(() => {
+    expect run_command("Ann -w 21 -o gifts").exit_code == 0
+    make_link("gifts", link)
+    expect run_command("Bob -w 21 {options}").exit_code == 0
+    expect read_file("gifts/draft.svg") is some(draft) and draft.contains("<title>Bob: ")
+    expect read_file("gifts/cloth.svg") is some(cloth) and cloth.contains("<title>Bob: ")
+  })
+}
+
 // What a run may find under a picture's name.
 table Occupant      | mode: Int? | is_refused: Bool {
   nothing           | none       | false
