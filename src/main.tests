@@ -757,6 +757,11 @@ table Occupant      | mode: Int? | is_refused: Bool {
   sealed            | 0o000      | true
   empty_folder      | none       | true
   full_folder       | none       | true
+  link_to_kept      | none       | true
+  link_to_outside   | none       | true
+  link_to_folder    | none       | true
+  link_to_draft     | none       | true
+  broken_link       | none       | true
 }
 
 fn Occupant.put_at(self, path: Path) {
@@ -766,6 +771,17 @@ fn Occupant.put_at(self, path: Path) {
       write_file("{path}", "old")
     :empty_folder => main_host().run_function(() => io.make_folders(path))
     :full_folder => write_file("{path}/note.txt", "kept")
+    :link_to_kept => {
+      write_file("coverlet/kept.svg", "kept")
+      make_link("kept.svg", path)
+    }
+    :link_to_outside => {
+      write_file("outside.svg", "kept")
+      make_link("../outside.svg", path)
+    }
+    :link_to_folder => make_link(".", path)
+    :link_to_draft => make_link("draft.svg", path)  // In the draft's place, this is a loop.
+    :broken_link => make_link("missing.svg", path)
   }
 
   if @mode is some(mode) { set_mode(path, mode) }
