@@ -19,6 +19,7 @@ What should happen if I name a mapping that's rejected? The ticket for --mapping
 13. The heddle counts are exactly those of the threads that I'm told to thread.
 14. Naming a mapping changes nothing in the 18 mapping lines but the `<- chosen` mark.
 15. Naming the mapping that I'd get anyway gives exactly the same text and pictures as naming none.
+16. A run that's refused because a picture is protected, a folder or a link changes no file. No run, even one that's cut short, leaves a draft beside another run's cloth.
 
 ## Other rules
 - Spaces, punctuation and symbols get no thread, and a phrase with nothing else is refused.
@@ -48,4 +49,4 @@ What should happen if I name a mapping that's rejected? The ticket for --mapping
 - If the named mapping is rejected, the 18 lines are printed with none marked, and the command exits with 1. The advice is for that mapping, whatever the others need.
 - After its letters from A to Z, each line of the key has the phrase's other letters and digits on that shaft, accented ones included. Each is written as its thread is labeled, after one space, in order of first use. Labels that differ only invisibly, as by the non-joiner in a Persian name, count as one letter. draft.svg has the same key, whole and within its page.
 - The draft reads from left to right and from top to bottom, and its tie-up shows the shafts that rise. That goes for Hebrew and Arabic too, so the printed tables and both keys have an invisible left-to-right mark after each of their letters.
-- A run replaces the pictures in its folder, unless every mapping, or the named one, was rejected. It never leaves a draft beside another run's cloth.
+- A pipe or a device in a picture's place is refused, as a folder is. So is a picture in a folder that I may not write, or one whose permissions can't be kept. If both pictures are in the way, the error names draft.svg.

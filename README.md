@@ -29,6 +29,11 @@ The key, in print and in draft.svg, gives each shaft's letters from A to Z, and 
 
 It exits with 1 if every mapping, or the one that you named, was rejected, and says what width or limit to try, or to shorten a phrase that the widest cloth can't hold. It exits with 2 for a bad command line, such as a width over 250000, and with 3 if it couldn't write its output.
 
+## Saving
+A run replaces both pictures in its folder, and each keeps its permissions. If either is a folder, a symbolic link (even a broken one) or a file that you may not write, the run exits with 3, names it, prints nothing else and leaves both as they were. The folder itself may be a link.
+
+A run that's cut short may leave a draft with no cloth, but never with another run's. The next run's cloth is then a new file, with the usual permissions.
+
 ## Naming a mapping
 Use `--mapping` to look at a runner-up, or to weave several names from one key. Give one of the 18 names exactly as the list prints it, and in quotes, as in `--mapping "zigzag 1234"`. A name is `cycle`, `pairs`, `threes`, `quarters`, `zigzag` or `common`, then a space, and then `1234`, `1243` or `1324`. Any other is a bad command line, and the error lists all 18.
 
@@ -103,4 +108,4 @@ Each mapping gets the shafts for its linking threads that score highest within y
 - That naming a mapping changes only the mark in the 18 printed lines, and that naming the clearest changes nothing in the text or the pictures. The simulated weaver and the plans by hand check named mappings too.
 - That both keys have every thread's letter or digit once, on its shaft.
 - That following the advice gets you a cloth, and that it's for the mapping that you named, if any. It may take two tries: the advised width makes room for the phrase, but you may then be told to raise your skip limit.
-- Saving. A draft is never left beside another run's cloth when two runs overlap, or when one is killed, loses power or meets a failing disk.
+- Saving. A draft is never left beside another run's cloth when two runs overlap, or when one is killed, loses power or meets a failing disk. Files of several modes, folders and links are tried in both pictures' places, and a run that's refused for one, or for a full disk, has to change no file.

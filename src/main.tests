@@ -681,8 +681,10 @@ fn mode_of(path: Path) -> Int? {
 }
 
 test "a run that's refused for write-protected pictures leaves them both" with scenarios {
+  folder_mode = each(0o755, 0o555)
   with_tool(() => {
     expect run_command("Ann -w 61").exit_code == 0
+    set_mode("coverlet", folder_mode)
     set_mode("coverlet/draft.svg", 0o444)
     set_mode("coverlet/cloth.svg", 0o444)
     before = pictures()

@@ -39,6 +39,21 @@ mkdir -p gifts/jo/cloth.svg/in-the-way
 expect_exit 3 "$PROGRAM" Ada --width 40 --out gifts/jo
 expect_text gifts/jo/draft.svg 'Jo: the draft'
 
+# A private picture stays private.
+chmod 600 coverlet/cloth.svg
+expect_exit 0 "$PROGRAM" Ann --width 61
+ls -l coverlet/cloth.svg > listing
+expect_text listing '-rw-------'
+
+# A link is refused, with nothing printed but the error.
+mv coverlet/cloth.svg coverlet/ann-cloth.svg
+ln -s ann-cloth.svg coverlet/cloth.svg
+expect_exit 3 "$PROGRAM" Bob --width 61
+expect_text err cloth.svg
+[ "$(cat out err | wc -l)" -eq 1 ] || { echo "expected one line, but got: $(cat out err)"; exit 1; }
+expect_text coverlet/draft.svg 'Ann: the draft'
+expect_text coverlet/cloth.svg 'Ann: the cloth'
+
 # This is "José Müller" from a file or a terminal that uses Latin-1.
 expect_exit 2 "$PROGRAM" "$(printf 'Jos\351 M\374ller')" --width 99
 expect_text err "isn't UTF-8"
