@@ -122,6 +122,11 @@ test "the key lists the phrase's digits and its letters beyond A to Z" with scen
   with_tool(() => check_report(arguments, file))
 }
 
+test "the numerals of any script are woven, and are in the key" with scenarios {
+  (typed, file) = each(("二〇二七年", "date.txt"), ("ሰላም ፲፱፻ ½", "ethiopic.txt"))
+  with_tool(() => check_report("'{typed}' --width 61", file))
+}
+
 test "the widest cloth can be woven, and --help gives its width" with scenarios {
   set_time_limit(120s)
   with_tool(() => {
