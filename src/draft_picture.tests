@@ -209,7 +209,7 @@ fn check_key(typed: Str) {
   }
 }
 
-const characters: List<Char> = "aEzëËéøßẞıяЯ花שר٣ʻ019²ǆ+ ".char_list()
+const characters: List<Char> = "aEzëËéøßẞıяЯ花שר٣ʻ019²〇㊉ǆ+ ".char_list()
 
 type Picks = List<u8> where it.size <= 16
 

@@ -288,6 +288,9 @@ table Oddity   | typed: Str | written: Str | plain: Str {
   cyrillic     | "я"        | "Я"          | "S"
   chinese      | "花"       | "花"         | "I"
   arabic_three | "٣"        | "٣"          | "D"
+  chinese_zero | "〇"       | "〇"         | "K"
+  ethiopic_ten | "፲"        | "፲"          | "Z"
+  half         | "½"        | ""           | ""
   space        | " "        | ""           | ""
   line_break   | "\n"       | ""           | ""
   plus         | "+"        | ""           | ""

@@ -75,6 +75,11 @@ test "every character in Unicode gets the threads that it reads as" {
     } else if (is_in(char, "L") or unicode.is_digit(char)) and char != 'ʼ' {
       label = unicode.nfc(typed).char_list().map(part => "{unicode.upper_char(part)}").join("")
       expect (char, texts(typed)) == (char, label)
+    } else if is_in(char, "N") and not form.char_list().any(part => is_in(part, "PS")) {
+      own = Letter { text: typed, place: (code - 65) % 26 }
+      expect (char, parse(typed)?.letters) == (char, [own])
+      expect parsed("a{char}{char}z").beyond_a_to_z() == [own]
+      expect texts("a{char}{char}z") == "A {char} {char} Z"
     } else {
       expect (char, parse(typed)) == (char, none)
     }

@@ -16,15 +16,16 @@ test "a Hebrew name's letters stay above their own shafts" {
 
 const right_to_left_scripts: List<Text> = [
   "Hebrew", "Arabic", "Syriac", "Thaana", "Nko", "Mandaic", "Hanifi_Rohingya", "Adlam",
+  "Phoenician", "Mende_Kikakui",
 ]
 
-fn letters_and_digits(script: Str) -> List<Char> {
+fn letters_and_numerals(script: Str) -> List<Char> {
   ranges = unicode.property_ranges(script) else panic("that's a script")
   var chars = List<Char>()
   for range in ranges.chunks(2) {
     for code in range[0]..=range[1] {
       char = Char.of(u32(code)) else panic("a script has only characters")
-      if unicode.is_letter(char) or unicode.is_digit(char) { chars.push(char) }
+      if unicode.category(char).label[0] is 'L' | 'N' { chars.push(char) }
     }
   }
 
@@ -33,8 +34,8 @@ fn letters_and_digits(script: Str) -> List<Char> {
 
 // Spaces and + take their direction from the letters around them. So a label keeps its place as
 // long as it ends by running from left to right.
-test "no letter or digit that's read from right to left can move to another column" {
-  for char in letters_and_digits(each(right_to_left_scripts)) {
+test "no letter or numeral that's read from right to left can move to another column" {
+  for char in letters_and_numerals(each(right_to_left_scripts)) {
     labels = printed("{char} {char}").words().filter(word => not word.is_ascii())
     expect labels.size >= 2
     for label in labels { expect label.ends_with("\u{200e}") }
