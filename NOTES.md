@@ -5,14 +5,14 @@ What should happen if I name a mapping that's rejected? The ticket for --mapping
 
 ## Rules that must always hold
 1. Odd and even shafts alternate across my whole warp, at mirrors and repeats too.
-2. I can trace every letter of my phrase to its thread, in order, and every other thread is marked as added.
+2. I can trace every letter and numeral that's woven to its own thread, in order, and every other thread is marked as added.
 3. The pattern yarn never skips more threads than my limit, on either side of the cloth.
 4. The warp is as wide as I asked, and holds my whole phrase and its mirror image.
 5. The order of the rows follows from the threading.
 6. If I name a mapping, I get that one and no other, however low its score, and I'm refused only if it was rejected. Otherwise I get the clearest mapping that wasn't rejected, and I'm refused only if they all were.
 7. If I weave what the draft says, I get the cloth in the picture.
 8. A phrase with characters such as ﬃ, Ⅷ or Ａ gives the same printed text, threading and rows as its plain spelling.
-9. Every letter or digit that has a thread is in the key exactly once, on that thread's shaft, both in print and in draft.svg.
+9. Every letter or numeral that has a thread is in the key exactly once, on that thread's shaft, both in print and in draft.svg.
 10. I'm never advised to use a width that the command won't take.
 11. The length and sett never change the mapping lines or the threading, so pieces of different lengths can share one warp.
 12. A border never breaks the alternation or lengthens the longest skip.
@@ -24,9 +24,10 @@ What should happen if I name a mapping that's rejected? The ticket for --mapping
 ## Other rules
 - Spaces, punctuation and symbols get no thread, and a phrase with nothing else is refused.
 - A letter or numeral whose Unicode compatibility form has only A to Z and 0 to 9, in either case and with or without accents, is woven and labeled as that form: ﬃ as FFI, Ⅷ as VIII, Ａ as A and ² as 2. Nothing else is respelled, so ™, Ⓐ and ½ get no thread, and ß, Ø and the ʻokina (U+02BB) get one. The apostrophe ʼ (U+02BC) gets none.
+- Any other character that Unicode counts as a number, such as 〇 or ፲, gets a thread and is labeled as typed, unless its compatibility form has punctuation or a symbol, as ½ and ⑴ do.
 - The pictures' titles keep the phrase as it was typed.
 - A phrase that isn't UTF-8 is refused.
-- Case is ignored, and a letter with an accent goes with its plain one. Digits go with A to J. Any other letter, such as Ø or Я, takes a place in the alphabet by its Unicode number. A Korean syllable goes with its first consonant.
+- Case is ignored, and a letter with an accent goes with its plain one. Digits go with A to J. Any other letter or numeral, such as Ø, Я or 〇, takes a place in the alphabet by its Unicode number. A Korean syllable goes with its first consonant.
 - A width is in warp threads. An even one can't be mirrored exactly, and has its extra thread on the right of the field.
 - A width is 1 to 250000, a border 4 to 1000, a length 2 to 250000 and a sett 1 to 200. A length that's given is also at least twice the border, plus 2. Any other value is a bad command line: the error gives the limit, nothing else is printed and no file is touched.
 - Every needed width includes both borders. A rejection may show one over 250000. If they all do, or the named mapping's does, the command exits with 1, and advises a shorter phrase, even where a narrower border would also do.
@@ -47,6 +48,6 @@ What should happen if I name a mapping that's rejected? The ticket for --mapping
 - Of mappings with the same score, the first in the printed list wins, unless another is named.
 - A mapping is named exactly as the list prints it. Any other name is a bad command line: the error lists the 18 names, nothing else is printed and no file is touched.
 - If the named mapping is rejected, the 18 lines are printed with none marked, and the command exits with 1. The advice is for that mapping, whatever the others need.
-- After its letters from A to Z, each line of the key has the phrase's other letters and digits on that shaft, accented ones included. Each is written as its thread is labeled, after one space, in order of first use. Labels that differ only invisibly, as by the non-joiner in a Persian name, count as one letter. draft.svg has the same key, whole and within its page.
+- After its letters from A to Z, each line of the key has the phrase's other letters and numerals on that shaft, accented ones included. Each is written as its thread is labeled, after one space, in order of first use. Labels that differ only invisibly, as by the non-joiner in a Persian name, count as one letter. draft.svg has the same key, whole and within its page.
 - The draft reads from left to right and from top to bottom, and its tie-up shows the shafts that rise. That goes for Hebrew and Arabic too, so the printed tables and both keys have an invisible left-to-right mark after each of their letters.
 - A pipe or a device in a picture's place is refused, as a folder is. So is a picture in a folder that I may not write, or one whose permissions can't be kept. If both pictures are in the way, the error names draft.svg.

@@ -25,7 +25,7 @@ It prints how each mapping did and how to weave the chosen one, and saves two pi
 - **draft.svg** is one repeat, with its threading, tie-up, rows and drawdown, and directions for the whole piece. Each letter stands above its thread. Added threads are hollow, red and marked `+`.
 - **cloth.svg** is the whole piece, in indigo on cream.
 
-The key, in print and in draft.svg, gives each shaft's letters from A to Z, and then the phrase's other letters and digits: `Shaft 3: BCFHOX 1 5 2`.
+The key, in print and in draft.svg, gives each shaft's letters from A to Z, and then the phrase's other letters and numerals: `Shaft 3: BCFHOX 1 5 2`.
 
 It exits with 1 if every mapping, or the one that you named, was rejected, and says what width or limit to try, or to shorten a phrase that the widest cloth can't hold. It exits with 2 for a bad command line, such as a width over 250000, and with 3 if it couldn't write its output.
 
@@ -106,6 +106,6 @@ Each mapping gets the shafts for its linking threads that score highest within y
 - That your border and length reach the piece, and its printed lines. The threading and rows that they give are compared with a plan that's made a thread at a time, and then woven and compared with cloth.svg. The mapping lines have to be those of a square cloth as wide as the field.
 - That a sett changes nothing else in the printed text, and that its lines are right for the threads and rows that you're told to use.
 - That naming a mapping changes only the mark in the 18 printed lines, and that naming the clearest changes nothing in the text or the pictures. The simulated weaver and the plans by hand check named mappings too.
-- That both keys have every thread's letter or digit once, on its shaft.
+- That both keys have every thread's letter or numeral once, on its shaft.
 - That following the advice gets you a cloth, and that it's for the mapping that you named, if any. It may take two tries: the advised width makes room for the phrase, but you may then be told to raise your skip limit.
 - Saving. A draft is never left beside another run's cloth when two runs overlap, or when one is killed, loses power or meets a failing disk. Files of several modes, folders and links are tried in both pictures' places, and a run that's refused for one, or for a full disk, has to change no file.

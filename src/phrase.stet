@@ -14,7 +14,7 @@ pub data Phrase {
   letters: List<Letter>,
 } where letters.size > 0
 
-// Returns none if there's no letter or digit to weave.
+// Returns none if there's no letter or numeral to weave.
 pub fn parse(typed: Str) -> Phrase? {
   text = one_line(unicode.nfc(typed))
   letters = unicode.graphemes(plain_spelling(text)).filter_map(grapheme => to_letter(grapheme))
@@ -22,7 +22,7 @@ pub fn parse(typed: Str) -> Phrase? {
   Phrase { text, letters }
 }
 
-// The digits, and the letters other than A to Z. Each is there once, in order of first use.
+// The numerals, and the letters other than A to Z. Each is there once, in order of first use.
 pub fn Phrase.beyond_a_to_z(self) -> List<Letter> {
   var seen = Set.of(List.filled_by(26, place => "{Char('A' + u8(place))}"))
   var others = List<Letter>()
@@ -70,8 +70,7 @@ fn plain_spelling(text: Str) -> Text {
 fn plain_form(char: Char) -> Text? {
   if char == '\u{2bc}' { return "'" }  // Unicode calls this apostrophe a letter.
 
-  is_numeral = unicode.category(char) is :decimal_number | :letter_number | :other_number
-  if not unicode.is_letter(char) and not is_numeral { return none }
+  if not is_woven(char) { return none }
 
   form = unicode.nfkd("{char}")
   unaccented = form.char_list().filter(part => unicode.category(part) != :nonspacing_mark)
@@ -79,9 +78,15 @@ fn plain_form(char: Char) -> Text? {
   if is_plain and not unaccented.is_empty() { form } else { none }
 }
 
+// A letter, or a numeral that doesn't have punctuation or a symbol in it, as ½ and ⑴ do.
+fn is_woven(char: Char) -> Bool {
+  if unicode.is_letter(char) { return true }
+  if unicode.category(char) is not :decimal_number | :letter_number | :other_number { return false }
+  not unicode.nfkd("{char}").char_list().any(part => unicode.is_punctuation_or_symbol(part))
+}
+
 fn to_letter(grapheme: Str) -> Letter? {
-  base =
-    try grapheme.char_list().first_where(char => unicode.is_letter(char) or unicode.is_digit(char))
+  base = try grapheme.char_list().first_where(char => is_woven(char))
 
   // This goes a character at a time, so that ß stays one letter.
   var text = ""
@@ -89,7 +94,8 @@ fn to_letter(grapheme: Str) -> Letter? {
   Letter { text, place: place_of(base) }
 }
 
-// Digits go with A to J. Other letters carry on around the alphabet in Unicode's order.
+// Digits go with A to J. Other letters and numerals carry on around the alphabet in Unicode's
+// order.
 fn place_of(char: Char) -> Place {
   if unicode.digit_value(char) is some(digit) { return digit }
   unaccented = unicode.nfd("{char}").char_list()[0]
