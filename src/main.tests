@@ -10,8 +10,9 @@ import ./weaver
 fn with_tool(scene: fn()) { scenarios.run(main, autostart: false, scene) }
 
 test "a phrase with nothing to weave is refused" with scenarios {
+  typed = each("?!", "\u{3164}\u{640} ⑴")
   with_tool(() => {
-    expect run_command("'?!' -w 99")
+    expect run_command("'{typed}' -w 99")
       == CommandResult { exit_code: 2, stderr: "coverlet: the phrase has no letters or digits\n" }
   })
 }
@@ -107,9 +108,7 @@ test "a pasted name is woven as it reads, and titled as it was typed" with scena
     each(("Griﬃn", "griffin.txt"), ("Henry Ⅷ", "henry.txt"), ("Ａｄａ OʼBrien™", "obrien.txt"))
   with_tool(() => {
     check_report("'{typed}' --width 121", file)
-    (some(draft), some(cloth)) = pictures() else panic("they were saved")
-    expect draft.contains("<title>{typed}: the draft<") and draft.contains(">{typed}</text>")
-    expect cloth.contains("<title>{typed}: the cloth<")
+    check_titles(typed)
   })
 }
 
@@ -125,6 +124,20 @@ test "the key lists the phrase's digits and its letters beyond A to Z" with scen
 test "the numerals of any script are woven, and are in the key" with scenarios {
   (typed, file) = each(("二〇二七年", "date.txt"), ("ሰላም ፲፱፻ ½", "ethiopic.txt"))
   with_tool(() => check_report("'{typed}' --width 61", file))
+}
+
+fn check_titles(title: Str) {
+  (some(draft), some(cloth)) = pictures() else panic("they were saved")
+  expect draft.contains("<title>{title}: the draft<") and draft.contains(">{title}</text>")
+  expect cloth.contains("<title>{title}: the cloth<")
+}
+
+test "a blank or a stretching stroke gets no thread, but stays in the titles" with scenarios {
+  (typed, file) = each(("Ann\u{3164}Lee", "ann_lee.txt"), ("محـــمد", "stretched.txt"))
+  with_tool(() => {
+    check_report("'{typed}' --width 61", file)
+    check_titles(typed)
+  })
 }
 
 test "the widest cloth can be woven, and --help gives its width" with scenarios {
