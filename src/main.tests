@@ -361,6 +361,8 @@ table Pasted   | typed: Str | plain: Str {
   apostrophe   | "ʼ"        | "'"
   loose_accent | "\u{301}"  | "\u{301}"
   hebrew       | "ש"        | "ש"
+  blank        | "\u{3164}" | ""
+  stretch      | "\u{640}"  | ""
   trademark    | "™"        | "™"
   space        | " "        | " "
 }

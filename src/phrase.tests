@@ -56,6 +56,42 @@ test "case makes no difference to any letter in Unicode" {
   }
 }
 
+const fillers: List<Char> = ['\u{640}', '\u{115f}', '\u{1160}', '\u{3164}', '\u{ffa0}']
+
+// Many of these join a neighbor, as an accent, a part of a Korean syllable or a conjunct does.
+const joining: List<Char> =
+  "eＡ〇م가क्ष \u{301}\u{64e}\u{1100}\u{1161}\u{11a8}\u{200d}\u{200e}\u{600}".char_list()
+
+test "filler changes no thread, wherever it is" (picks: List<(u8, u8?)>) {
+  var plain = "", filled = ""
+  for (pick, filler) in picks {
+    if filler is some(at) { filled.push_char(fillers[Int(at) % fillers.size]) }
+    char = joining[Int(pick) % joining.size]
+    plain.push_char(char)
+    filled.push_char(char)
+  }
+
+  expect parse(filled)?.letters == parse(plain)?.letters
+}
+
+test "even between two characters that would join" {
+  for first in joining {
+    for second in joining {
+      for filler in fillers {
+        typed = "{filler}{first}{filler}{second}{filler}"
+        expect (typed, parse(typed)?.letters) == (typed, parse("{first}{second}")?.letters)
+      }
+    }
+  }
+}
+
+test "no character that's invisible gets a thread" {
+  for code in 0..=0x10ffff {
+    char = Char.of(u32(code)) else continue
+    if unicode.is_default_ignorable(char) { expect (char, parse("{char}")) == (char, none) }
+  }
+}
+
 fn is_in(char: Char, categories: Str) -> Bool { categories.has(unicode.category(char).label[0]) }
 
 test "every character in Unicode gets the threads that it reads as" {
@@ -69,10 +105,12 @@ test "every character in Unicode gets the threads that it reads as" {
     form = unicode.nfkc(typed)
     bare = unicode.nfd(form).upper_ascii().char_list().filter(part => not is_in(part, "M"))
     found = bare.filter_map(part => alphabet.char_list().find(part))
-    if is_in(char, "LN") and 0 < found.size == bare.size {
+    if fillers.has(char) or char == 'ʼ' {
+      expect (char, parse(typed)) == (char, none)
+    } else if is_in(char, "LN") and 0 < found.size == bare.size {
       labels = form.char_list().map(part => "{unicode.upper_char(part)}").join(" ")
       expect (char, texts(typed), places(typed)) == (char, labels, found.map(at => at % 26))
-    } else if (is_in(char, "L") or unicode.is_digit(char)) and char != 'ʼ' {
+    } else if is_in(char, "L") or unicode.is_digit(char) {
       label = unicode.nfc(typed).char_list().map(part => "{unicode.upper_char(part)}").join("")
       expect (char, texts(typed)) == (char, label)
     } else if is_in(char, "N") and not form.char_list().any(part => is_in(part, "PS")) {
