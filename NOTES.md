@@ -20,9 +20,10 @@ What should happen if I name a mapping that's rejected? The ticket for --mapping
 14. Naming a mapping changes nothing in the 18 mapping lines but the `<- chosen` mark.
 15. Naming the mapping that I'd get anyway gives exactly the same text and pictures as naming none.
 16. A run that's refused because a picture is protected, a folder or a link changes no file. No run, even one that's cut short, leaves a draft beside another run's cloth.
+17. Filler never changes the cloth: the printed text, threading and rows are those of my phrase without it.
 
 ## Other rules
-- Spaces, punctuation and symbols get no thread, and a phrase with nothing else is refused.
+- Spaces, punctuation, symbols and filler get no thread, and a phrase with nothing else is refused. Filler is the Arabic stretching stroke U+0640, and the blanks U+115F, U+1160, U+3164 and U+FFA0.
 - A letter or numeral whose Unicode compatibility form has only A to Z and 0 to 9, in either case and with or without accents, is woven and labeled as that form: ﬃ as FFI, Ⅷ as VIII, Ａ as A and ² as 2. Nothing else is respelled, so ™, Ⓐ and ½ get no thread, and ß, Ø and the ʻokina (U+02BB) get one. The apostrophe ʼ (U+02BC) gets none.
 - Any other character that Unicode counts as a number, such as 〇 or ፲, gets a thread and is labeled as typed, unless its compatibility form has punctuation or a symbol, as ½ and ⑴ do.
 - The pictures' titles keep the phrase as it was typed.

@@ -97,7 +97,7 @@ For the advice, if you're refused:
 Each mapping gets the shafts for its linking threads that score highest within your limit. Up to 12 letters, the search has room for every choice. A longer phrase may have too many, and then it follows the most promising, so it can fall a little short. "The quick brown fox jumps over the lazy dog, and runs home to the old coverlet" at width 401 gets 87.0%, where 87.1% is possible. That never causes a rejection.
 
 ## What's only tested
-- Reading your options, finding the letters in what you typed, and the mappings' tables. That case is ignored is tried on every letter in Unicode, and which threads a character gets on every character. Pasted phrases are compared with their plain spellings.
+- Reading your options, finding the letters in what you typed, and the mappings' tables. That case is ignored is tried on every letter in Unicode, and which threads a character gets on every character. Pasted phrases are compared with their plain spellings, and phrases with filler with the same ones without it.
 - The score's formula, against a model in whole numbers. That a higher score looks clearer was only judged by eye.
 - That the search finds each mapping's clearest threading. This is compared with weaving every choice, on short phrases.
 - That its time and memory keep in step with the phrase's length.

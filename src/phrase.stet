@@ -16,10 +16,11 @@ pub data Phrase {
 
 // Returns none if there's no letter or numeral to weave.
 pub fn parse(typed: Str) -> Phrase? {
-  text = one_line(unicode.nfc(typed))
-  letters = unicode.graphemes(plain_spelling(text)).filter_map(grapheme => to_letter(grapheme))
+  // Filler goes first, so that it can't come between a letter and its accent.
+  spelling = plain_spelling(one_line(unicode.nfc(without(typed, char => is_filler(char)))))
+  letters = unicode.graphemes(spelling).filter_map(grapheme => to_letter(grapheme))
   if letters.is_empty() { return none }
-  Phrase { text, letters }
+  Phrase { text: one_line(unicode.nfc(typed)), letters }
 }
 
 // The numerals, and the letters other than A to Z. Each is there once, in order of first use.
@@ -38,12 +39,21 @@ pub fn Phrase.beyond_a_to_z(self) -> List<Letter> {
 
 // An invisible joiner, or an accent that's encoded another way, doesn't make a different letter.
 fn as_seen(label: Str) -> Text {
-  var visible = ""
-  for char in label.chars {
-    if unicode.is_letter(char) or not unicode.is_default_ignorable(char) { visible.push_char(char) }
+  unicode.nfc(without(label, char => unicode.is_default_ignorable(char)))
+}
+
+// Unicode calls these letters, but they're the Arabic stretching stroke and the Korean blanks.
+fn is_filler(char: Char) -> Bool {
+  char is '\u{640}' | '\u{115f}' | '\u{1160}' | '\u{3164}' | '\u{ffa0}'
+}
+
+fn without(text: Str, is_unwanted: fn(Char) -> Bool) -> Text {
+  var kept = ""
+  for char in text.chars {
+    if not is_unwanted(char) { kept.push_char(char) }
   }
 
-  unicode.nfc(visible)
+  kept
 }
 
 fn one_line(typed: Str) -> Text {
