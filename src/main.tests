@@ -140,6 +140,21 @@ test "a blank or a stretching stroke gets no thread, but stays in the titles" wi
   })
 }
 
+test "an old form of a kanji stays in the titles, and is woven as the modern one" with scenarios {
+  with_tool(() => {
+    check_report("大\u{fa10} --width 61", "otsuka.txt")
+    check_titles("大\u{fa10}")
+  })
+}
+
+test "a direction mark leaves no gap in the titles" with scenarios {
+  with_tool(() => {
+    plain = run_command("Sara -w 61")
+    expect run_command("Sa\u{200e}ra -w 61") == plain
+    check_titles("Sara")
+  })
+}
+
 test "the widest cloth can be woven, and --help gives its width" with scenarios {
   set_time_limit(120s)
   with_tool(() => {
