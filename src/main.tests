@@ -155,6 +155,42 @@ test "a direction mark leaves no gap in the titles" with scenarios {
   })
 }
 
+// Unicode's composed form would replace, join or reorder many of these.
+table TitlePart      | typed: Str         | shown: Str {
+  letter             | "e"                | "e"
+  acute              | "\u{301}"          | "\u{301}"
+  dot_below          | "\u{323}"          | "\u{323}"
+  old_kanji          | "\u{fa10}"         | "\u{fa10}"
+  angstrom           | "\u{212b}"         | "\u{212b}"
+  jamo               | "\u{1100}\u{1161}" | "\u{1100}\u{1161}"
+  filler             | "\u{3164}"         | "\u{3164}"
+  joiner             | "\u{200d}"         | "\u{200d}"
+  private_use        | "\u{10fe80}"       | "\u{10fe80}"
+  ampersand          | "&"                | "&amp;"
+  direction_mark     | "\u{61c}"          | ""
+  direction_override | "\u{202e}"         | ""
+  direction_isolate  | "\u{2066}"         | ""
+  space              | " "                | " "
+  tab                | "\t"               | " "
+}
+
+type TitleParts = List<TitlePart> where it.size <= 10
+
+fn check_title_of(parts: [TitlePart]) {
+  typed = parts.map(part => part.typed).join("") + "n"
+  expect run_command("{shlex.quote(system.decode_file_name(typed))} -w 99 -s 99").exit_code == 0
+  check_titles("{parts.map(part => part.shown).join("")}n".words().list().join(" "))
+}
+
+test "both titles show each visible character as it was typed" (parts: TitleParts) with scenarios {
+  with_tool(() => check_title_of(parts))
+}
+
+test "and so they do with each of those parts between spaces" with scenarios {
+  part = each(TitlePart.all)
+  with_tool(() => check_title_of([:letter, :space, part, :space]))
+}
+
 test "the widest cloth can be woven, and --help gives its width" with scenarios {
   set_time_limit(120s)
   with_tool(() => {

@@ -39,6 +39,30 @@ test "the phrase is shown on one line, with no control characters" {
   expect parsed(" Ann\n\t&\u{1b}Jo\u{ffff}").text == "Ann & Jo"
 }
 
+test "the title keeps every character in Unicode, but for controls and spaces" {
+  set_time_limit(120s)
+  direction = unicode.property_ranges("Bidi_Control") else panic("that's a property")
+  for code in 0..=0x10ffff {
+    char = Char.of(u32(code)) else continue
+    category = unicode.category(char)
+    if category is :unassigned { continue }
+
+    shown = if direction.chunks(2).any(range => range[0] <= code <= range[1]) {
+      ""
+    } else if category is :control or is_in(char, "Z") {
+      " "
+    } else {
+      "{char}"
+    }
+
+    expect (char, parsed("e{char}z").text) == (char, "e{shown}z")
+  }
+}
+
+test "a direction mark still keeps an accent off the letter before it" {
+  expect texts("e\u{200e}\u{301}") == "E"
+}
+
 test "no letter from A to Z is lost, whatever is around it" (before: Text, after: Text) {
   expect texts("{before} q {after}").contains("Q")
 }
