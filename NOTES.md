@@ -21,12 +21,14 @@ What should happen if I name a mapping that's rejected? The ticket for --mapping
 15. Naming the mapping that I'd get anyway gives exactly the same text and pictures as naming none.
 16. A run that's refused because a picture is protected, a folder or a link changes no file. No run, even one that's cut short, leaves a draft beside another run's cloth.
 17. Filler never changes the cloth: the printed text, threading and rows are those of my phrase without it.
+18. The titles show each visible character as I typed it.
 
 ## Other rules
 - Spaces, punctuation, symbols and filler get no thread, and a phrase with nothing else is refused. Filler is the Arabic stretching stroke U+0640, and the blanks U+115F, U+1160, U+3164 and U+FFA0.
 - A letter or numeral whose Unicode compatibility form has only A to Z and 0 to 9, in either case and with or without accents, is woven and labeled as that form: ﬃ as FFI, Ⅷ as VIII, Ａ as A and ² as 2. Nothing else is respelled, so ™, Ⓐ and ½ get no thread, and ß, Ø and the ʻokina (U+02BB) get one. The apostrophe ʼ (U+02BC) gets none.
 - Any other character that Unicode counts as a number, such as 〇 or ፲, gets a thread and is labeled as typed, unless its compatibility form has punctuation or a symbol, as ½ and ⑴ do.
-- The pictures' titles keep the phrase as it was typed.
+- The titles keep filler, and leave out invisible direction marks and direction controls, with no space in their place. Any other control character counts as a space. A run of spaces becomes one, and those at either end are dropped.
+- Threads, labels and the key go by Unicode's composed form, so the old kanji U+FA10 is woven and labeled as the modern 塚.
 - A phrase that isn't UTF-8 is refused.
 - Case is ignored, and a letter with an accent goes with its plain one. Digits go with A to J. Any other letter or numeral, such as Ø, Я or 〇, takes a place in the alphabet by its Unicode number. A Korean syllable goes with its first consonant.
 - A width is in warp threads. An even one can't be mirrored exactly, and has its extra thread on the right of the field.

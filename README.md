@@ -98,6 +98,7 @@ Each mapping gets the shafts for its linking threads that score highest within y
 
 ## What's only tested
 - Reading your options, finding the letters in what you typed, and the mappings' tables. That case is ignored is tried on every letter in Unicode, and which threads a character gets on every character. Pasted phrases are compared with their plain spellings, and phrases with filler with the same ones without it.
+- The titles. Each assigned character in Unicode is tried, and mixes of awkward ones are read back from both pictures.
 - The score's formula, against a model in whole numbers. That a higher score looks clearer was only judged by eye.
 - That the search finds each mapping's clearest threading. This is compared with weaving every choice, on short phrases.
 - That its time and memory keep in step with the phrase's length.

@@ -120,7 +120,9 @@ fn run(options: Options) {
       and (options.mapping is none or drawn.mapping == options.mapping)
   }
 
-  words = phrase.parse(options.phrase) else fail Failure.no_letters
+  // An argument escapes a few private-use characters as their bytes, and the titles need them back.
+  typed = system.raw_name_bytes(options.phrase).into_text() else panic("it's Readable")
+  words = phrase.parse(typed) else fail Failure.no_letters
   limits = Limits {
     width: options.width,
     max_skip: options.max_skip,

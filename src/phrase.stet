@@ -10,7 +10,7 @@ pub data Letter {
 }
 
 pub data Phrase {
-  text: Text,  // On one line, and safe to show in a terminal or a picture.
+  text: Text,  // As typed, but on one line, and safe to show in a terminal or a picture.
   letters: List<Letter>,
 } where letters.size > 0
 
@@ -20,7 +20,7 @@ pub fn parse(typed: Str) -> Phrase? {
   spelling = plain_spelling(one_line(unicode.nfc(without(typed, char => is_filler(char)))))
   letters = unicode.graphemes(spelling).filter_map(grapheme => to_letter(grapheme))
   if letters.is_empty() { return none }
-  Phrase { text: one_line(unicode.nfc(typed)), letters }
+  Phrase { text: one_line(without(typed, char => is_direction_control(char))), letters }
 }
 
 // The numerals, and the letters other than A to Z. Each is there once, in order of first use.
@@ -47,6 +47,10 @@ fn is_filler(char: Char) -> Bool {
   char is '\u{640}' | '\u{115f}' | '\u{1160}' | '\u{3164}' | '\u{ffa0}'
 }
 
+fn is_direction_control(char: Char) -> Bool {
+  char is '\u{61c}' | '\u{200e}' | '\u{200f}' | '\u{202a}'..='\u{202e}' | '\u{2066}'..='\u{2069}'
+}
+
 fn without(text: Str, is_unwanted: fn(Char) -> Bool) -> Text {
   var kept = ""
   for char in text.chars {
@@ -60,7 +64,8 @@ fn one_line(typed: Str) -> Text {
   var text = ""
   for char in typed.chars {
     is_banned_in_xml = char is '\u{fffe}' | '\u{ffff}'
-    text.push_char(if char.is_unsafe_to_print() or is_banned_in_xml { ' ' } else { char })
+    is_control = char.is_unsafe_to_print() and unicode.category(char) != :private_use
+    text.push_char(if is_control or is_banned_in_xml { ' ' } else { char })
   }
 
   unicode.words(text).join(" ")
