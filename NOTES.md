@@ -1,7 +1,7 @@
 # Notes
 
 ## Open questions about the spec
-What should happen if I name a mapping that's rejected? The ticket for --mapping doesn't say. Weaving it would break rule 3 or 4, and weaving another would give me a key that I didn't ask for. So for now I'm refused, and told what that mapping needs.
+None.
 
 ## Rules that must always hold
 1. Odd and even shafts alternate across my whole warp, at mirrors and repeats too.
@@ -29,6 +29,7 @@ What should happen if I name a mapping that's rejected? The ticket for --mapping
 - Any other character that Unicode counts as a number, such as 〇 or ፲, gets a thread and is labeled as typed, unless its compatibility form has punctuation or a symbol, as ½ and ⑴ do.
 - The titles keep filler, and leave out invisible direction marks and direction controls, with no space in their place. Any other control character counts as a space. A run of spaces becomes one, and those at either end are dropped.
 - Threads, labels and the key go by Unicode's composed form, so the old kanji U+FA10 is woven and labeled as the modern 塚.
+- Characters that Unicode joins into one share a thread, which goes by the first letter or numeral among them. That covers a conjunct, and a numeral with a joining letter such as the Thai ำ.
 - A phrase that isn't UTF-8 is refused.
 - Case is ignored, and a letter with an accent goes with its plain one. Digits go with A to J. Any other letter or numeral, such as Ø, Я or 〇, takes a place in the alphabet by its Unicode number. A Korean syllable goes with its first consonant.
 - A width is in warp threads. An even one can't be mirrored exactly, and has its extra thread on the right of the field.

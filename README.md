@@ -19,7 +19,7 @@ Build it with `stet build`, and then:
 | `--mapping` | Weaves the mapping that you name in place of the clearest. |
 | `-o`, `--out` | The folder for the pictures. It's `coverlet` by default. |
 
-A pasted name is woven as it reads: "Griﬃn Ⅷ" gives the same cloth as "Griffin VIII".
+Letters and numerals of any script get threads, as all five in 二〇二七年 do. Spaces, punctuation, symbols and filler, such as the Arabic stretching stroke, get none. Pasted forms of A to Z and 0 to 9 are woven as they read: "Griﬃn Ⅷ" gives the same cloth as "Griffin VIII". Both pictures' titles keep each visible character as you typed it.
 
 It prints how each mapping did and how to weave the chosen one, and saves two pictures:
 - **draft.svg** is one repeat, with its threading, tie-up, rows and drawdown, and directions for the whole piece. Each letter stands above its thread. Added threads are hollow, red and marked `+`.
@@ -58,8 +58,14 @@ With `--sett`, the last command above adds these lines, in print and in draft.sv
 
 The amounts are for one piece on a warp of its own, with nothing more for shrinkage or samples.
 
+## Limits
+- Only A to Z and 0 to 9 are respelled. So Arabic joined forms and half-width kana count as letters of their own, and may give another cloth than the usual spelling does.
+- A conjunct such as क्ष्मी gets one thread.
+- A long row of emoji can push a title off the page.
+- In a shared folder with the sticky bit, a draft.svg that's someone else's can't be replaced, even if you may write it. That's found only after your own cloth.svg has been removed.
+
 ## What's proved
-The proofs cover the steps from your phrase's letters to the planned piece, or to the advice if you're refused. Finding the letters, printing and drawing are only tested. So is the code that hands each step your options and the last step's answer, except that it's proved never to pass on a draft that's over your skip limit, or under a name other than the one you gave. The proofs don't rule out a crash or running out of memory.
+The proofs cover the steps from your phrase's letters to the planned piece, or to the advice if you're refused. Finding the letters, printing, drawing and saving are only tested. So is the code that hands each step your options and the last step's answer, except that it's proved never to pass on a draft that's over your skip limit, or under a name other than the one you gave. The proofs don't rule out a crash or running out of memory.
 
 Each mapping is judged by a draft: a square of cloth as wide as the field, which is the warp between the borders. The four shafts form a ring, 1-2-3-4 and back to 1. A linking thread is one that's added between two letters that are both on odd shafts or both on even ones.
 

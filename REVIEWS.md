@@ -1,4 +1,5 @@
 # Reviews
+The ticket "Five faults" settled every bug and question in the two reviews of 2027-01-08. README.md has the limits that remain.
 
 ## 2027-01-08, at ca4c33a
 Two bugs were found, both on uncommon input. None was found in the weaving itself.
