@@ -25,7 +25,7 @@ test "a phrase with a byte that can't be read is refused, wherever it is" (byte:
   typed = "{before}{system.decode_file_name([byte])}{after}"
   with_tool(() => {
     result = run_command("{shlex.quote(typed)} -w 99")
-    expect result.exit_code == 2 and result.stderr.contains("isn't UTF-8")
+    expect result.exit_code == 2 and result.stderr == "coverlet: PHRASE: isn't UTF-8 (see --help)\n"
     expect pictures() == (none, none)
   })
 }
@@ -126,6 +126,11 @@ test "the numerals of any script are woven, and are in the key" with scenarios {
   with_tool(() => check_report("'{typed}' --width 61", file))
 }
 
+test "a Hebrew or a Korean name has its letters in their columns" with scenarios {
+  (arguments, file) = each(("שרה --width 41", "hebrew.txt"), ("김민수 --width 61", "korean.txt"))
+  with_tool(() => check_report(arguments, file))
+}
+
 fn check_titles(title: Str) {
   (some(draft), some(cloth)) = pictures() else panic("they were saved")
   expect draft.contains("<title>{title}: the draft<") and draft.contains(">{title}</text>")
@@ -219,6 +224,35 @@ test "if every mapping is rejected, the weaver is told what to change" with scen
     expect result.stdout.contains("cycle 1243     rejected: {verdict}\n")
     expect result.stderr == "coverlet: every mapping was rejected. {advice}.\n"
     expect read_file("coverlet/cloth.svg") is none and read_file("coverlet/draft.svg") is none
+  })
+}
+
+test "a run that's rejected prints every mapping's line, and saves nothing" with scenarios {
+  (options, file, subject, skip) = each(
+    ("--max-skip 2", "all_rejected.txt", "every mapping", 3),
+    ("--max-skip 4 --mapping 'quarters 1234'", "named_rejected.txt", "quarters 1234", 5),
+  )
+  with_tool(() => {
+    before = all_files()
+    expect run_command("Ada --width 21 {options}") == CommandResult {
+      exit_code: 1,
+      stdout: golden(file),
+      stderr: "coverlet: {subject} was rejected. Try --max-skip {skip}, or reword the phrase.\n",
+    }
+
+    expect all_files() == before
+  })
+}
+
+test "both pictures are saved in the folder that's named, which is made if need be" with scenarios {
+  with_tool(() => {
+    check_report("-w 81 -s 5 -o gifts/mary -- '-Mary & Jo-'", "dashes.txt")
+    for name in ["draft", "cloth"] {
+      expect read_file("gifts/mary/{name}.svg") is some(picture)
+        and picture.contains("<title>-Mary &amp; Jo-: the {name}<")
+    }
+
+    expect pictures() == (none, none)
   })
 }
 
@@ -464,6 +498,7 @@ test "a whole piece is spelled out" with scenarios {
     ("Elizabeth --width 41 --border 8 --length 18", "shortest.txt"),
     ("Elizabeth --width 121 --sett 20", "sett.txt"),
     ("'Margaret Ann 1952' --width 337 --border 12 --length 1200 --sett 24", "runner.txt"),
+    ("Emma --width 50 --border 4 --length 10 --sett 200", "finest_sett.txt"),
   )
   with_tool(() => check_report(arguments, file))
 }
@@ -480,9 +515,9 @@ test "if the borders leave no field, the needed widths include them" with scenar
   })
 }
 
-test "a length that's too short for its borders is refused, and the error gives the least"
+test "a length is refused outside the limits for its border, and the error gives those"
     with scenarios {
-  length = each(-1, 0, 1, 2, 24, 25)
+  length = each(-1, 0, 1, 2, 24, 25, 250001)
   with_tool(() => check_refused("--border 12 --length {length}", "--length must be 26 to 250000"))
 }
 
@@ -490,6 +525,16 @@ test "a piece's number is refused outside its limits, and the error gives them" 
   (option, least, most) = each(("--border", 4, 1000), ("--length", 2, 250000), ("--sett", 1, 200))
   value = each("{least - 1}", "{most + 1}", "0", "-7", "9".repeat(30), "-{"9".repeat(30)}")
   with_tool(() => check_refused("{option} {value}", "{option} must be {least} to {most}"))
+}
+
+test "a length that no Int can hold gets the limits of a piece with no border" with scenarios {
+  with_tool(
+    () => check_refused("--border 12 --length {"9".repeat(30)}", "--length must be 2 to 250000")
+  )
+}
+
+test "a length's limits are tested only once the other options have been read" with scenarios {
+  with_tool(() => check_refused("--length 0 --sett 0", "--sett must be 1 to 200"))
 }
 
 fn check_refused(options: Str, message: Str) {

@@ -63,6 +63,13 @@ test "a direction mark still keeps an accent off the letter before it" {
   expect texts("e\u{200e}\u{301}") == "E"
 }
 
+// The Thai ำ is a letter that Unicode joins to whatever is before it.
+test "a space or an apostrophe that's joined to a letter is labeled in its plain form" {
+  expect texts("\u{2bc}ำ") == "'ำ"
+  expect texts("\t ำ") == "ำ"
+  expect texts("?{each("\u{a0}", "\t", "\u{200e}")}ำ") == " ำ"
+}
+
 test "no letter from A to Z is lost, whatever is around it" (before: Text, after: Text) {
   expect texts("{before} q {after}").contains("Q")
 }
