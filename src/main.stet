@@ -1,11 +1,9 @@
 // coverlet PHRASE --width THREADS [--border THREADS] [--length ROWS] [--sett THREADS]
 //   [--max-skip THREADS] [--mapping NAME] [--out FOLDER]
 import cli
-import file_changes { PendingFile, SaveOptions }
 import io
 import printf
 import system
-import unix { FileControl }
 import ./cloth_picture
 import ./compare { Limits }
 import ./draft_picture
@@ -14,6 +12,7 @@ import ./mapping { Mapping }
 import ./phrase
 import ./piece { Piece, least_length, max_length }
 import ./report
+import ./saving
 import ./warp { max_width }
 
 const min_border = 4
@@ -68,51 +67,6 @@ fn read_options() -> Options {
 
 type Failure = no_letters | rejected(advice: Text)
 
-// Both new pictures are written before an old one is touched, so a run that's refused changes
-// nothing. A draft mustn't end up beside another run's cloth. So runs take turns, and the old cloth
-// goes first, in case this run is cut short.
-fn save(path: Path, draft: Str, cloth: Str) {
-  io.make_folders(path)
-  _lock = io.lock("{path}/")
-  folder = io.Folder.open_to_edit(path)
-  for name in ["draft.svg", "cloth.svg"] { check_replaceable(folder, name) }
-
-  with_new_picture(folder, "draft.svg", draft, new_draft => {
-    with_new_picture(folder, "cloth.svg", cloth, new_cloth => {
-      folder.remove("cloth.svg")
-      new_draft.commit()
-      new_cloth.commit()
-    })
-  })
-}
-
-// Fails unless the name is free, or is a plain file that this user may write. A save would refuse
-// the others too, but for a link or a protected folder it would print more than the error.
-fn check_replaceable(folder: io.Folder, name: Str) {
-  if folder.stat(name)?.kind == :link { fail folder.error(name, :link) }
-  if FileControl.check_write_access_in(folder.handle, name, true) is :failed(reason) {
-    fail folder.error(name, reason)
-  }
-}
-
-// Writes a picture to a hidden file with the old one's permissions. It's dropped unless `finish`
-// commits it.
-fn with_new_picture(
-  folder: io.Folder,
-  name: Str,
-  picture: Str,
-  finish: fn(PendingFile) fails io.Error,
-) {
-  options = SaveOptions { mode: 0o666, overwrite: :writable }
-  file_changes.with_uncommitted_file_in(folder, name, options, pending => {
-    if Disk.write_at(pending.file, 0, picture) is :failed(reason) {
-      fail folder.error(name, reason)
-    }
-
-    finish(pending)
-  })
-}
-
 fn run(options: Options) {
   // The weaver never gets a draft that skips too far, or that has a key other than the named one.
   claim before draft_picture.draw(_, drawn, _, _) {
@@ -141,7 +95,11 @@ fn run(options: Options) {
   piece = Piece(design.draft, options.length else (limits.width - 1), limits.border)
   needs = options.sett.map(sett => estimate.of(piece, sett))
   folder: Path = if options.out is some(named) { named.path() } else { "coverlet" }
-  save(folder, draft_picture.draw(words, design, piece, needs), cloth_picture.draw(words, piece))
+  saving.save(
+    folder,
+    draft_picture.draw(words, design, piece, needs),
+    cloth_picture.draw(words, piece),
+  )
   io.write_stdout("{comparison}\n{report.instructions(words, design, piece, needs)}")
   shown_folder = printf.replace_control_chars("{folder}")
   io.write_stdout("\nSaved draft.svg and cloth.svg in {shown_folder}\n")
