@@ -3,7 +3,7 @@
 import ./loom
 import ./piece { Piece }
 
-pub const max_sett = 200
+const max_sett = 200
 
 pub type Sett = Int where 1 <= it <= max_sett  // Threads per inch, and pattern rows per inch too.
 

@@ -1,10 +1,13 @@
 // These tests run the real main on a simulated machine.
 import file_details
 import shlex
+import system
 import server/scenarios {
   CommandResult, check_concurrent, main_host, run_command, read_file, write_file,
 }
 import ./by_hand
+import ./estimate { Sett }
+import ./mapping { Mapping }
 import ./weaver
 
 fn with_tool(scene: fn()) { scenarios.run(main, autostart: false, scene) }
