@@ -60,5 +60,5 @@ pub fn draw(phrase: Phrase, piece: Piece) -> Text {
     svg.rect("ground", margin, margin, width, height),
   ]
   parts += svg.pattern_yarn(piece.threads, piece.rows, margin, margin + hem, cell, rounding: 2)
-  svg.document("{phrase.text}: the cloth", width + 2 * margin, height + 2 * margin, parts)
+  svg.document("{phrase.title}: the cloth", width + 2 * margin, height + 2 * margin, parts)
 }

@@ -50,14 +50,14 @@ pub fn draw(phrase: Phrase, design: Design, piece: Piece, estimate: Estimate?) -
   treadles_left = margin + side + cell
   notes_top = drawdown_top + side + 2 * cell
   lines = notes(phrase, design, piece, estimate)
-  title_right = margin + phrase.text.char_count() * title_em
+  title_right = margin + phrase.title.char_count() * title_em
   width = max(max(treadles_left + 4 * cell, title_right) + margin, least_page_width)
   height = notes_top + lines.size * line_height + cell
 
   var parts: List<Html> = [
     materials,
     svg.rect("paper", 0, 0, width, height),
-    text("title", margin, 4 * cell, phrase.text),
+    text("title", margin, 4 * cell, phrase.title),
   ]
   parts += threading(phrase, draft)
     + tie_up(treadles_left)
@@ -67,7 +67,7 @@ pub fn draw(phrase: Phrase, design: Design, piece: Piece, estimate: Estimate?) -
     parts.push(text("note", margin, notes_top + at * line_height, line))
   }
 
-  svg.document("{phrase.text}: the draft", width, height, parts)
+  svg.document("{phrase.title}: the draft", width, height, parts)
 }
 
 // A long key needs no room of its own. Threads on one shaft are never side by side, and they're

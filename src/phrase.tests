@@ -1,26 +1,26 @@
 fn parsed(typed: Str) -> Phrase { parse(typed) else panic("the phrase has a letter") }
-fn texts(typed: Str) -> Text { parsed(typed).letters.map(letter => letter.text).join(" ") }
+fn labeled(typed: Str) -> Text { parsed(typed).letters.map(letter => letter.label).join(" ") }
 fn places(typed: Str) -> List<Place> { parsed(typed).letters.map(letter => letter.place) }
 
 test "spaces and punctuation get no thread, and case makes no difference" {
-  expect texts("Ada O'Hay-Z.") == "A D A O H A Y Z"
+  expect labeled("Ada O'Hay-Z.") == "A D A O H A Y Z"
   expect places("Ada O'Hay-Z.") == [0, 3, 0, 14, 7, 0, 24, 25]
 }
 
 test "an accented letter goes with its plain one, however it was typed" {
-  expect texts(each("Zoë", "Zoe\u{308}")) == "Z O Ë"
+  expect labeled(each("Zoë", "Zoe\u{308}")) == "Z O Ë"
   expect places(each("Zoë", "Zoe\u{308}")) == places("ZOE")
 }
 
 test "digits and other alphabets are woven too" {
   expect places("1809") == [1, 8, 0, 9]
-  expect texts("Weiß, Юля, 花") == "W E I ß Ю Л Я 花"
+  expect labeled("Weiß, Юля, 花") == "W E I ß Ю Л Я 花"
   expect places("абв") == [13, 14, 15]
 }
 
 test "only a letter or numeral that stands for A to Z or 0 to 9 is respelled" {
-  expect texts("ﬃ Ⅷ Ａ𝓐 ² ǆ ﬁ\u{301}") == "F F I V I I I A A 2 D Ž F Í"
-  expect texts("™ Ⓐ ½ ⑴ \u{2bc} ß Ø \u{2bb} ŀ 𝛀") == "ß Ø \u{2bb} Ŀ 𝛀"
+  expect labeled("ﬃ Ⅷ Ａ𝓐 ² ǆ ﬁ\u{301}") == "F F I V I I I A A 2 D Ž F Í"
+  expect labeled("™ Ⓐ ½ ⑴ \u{2bc} ß Ø \u{2bb} ŀ 𝛀") == "ß Ø \u{2bb} Ŀ 𝛀"
 }
 
 test "labels that differ only invisibly are one letter" {
@@ -30,13 +30,13 @@ test "labels that differ only invisibly are one letter" {
     ("İ i\u{307}", "İ"),
     ("q q\u{301}", "Q\u{301}"),
   )
-  expect parsed(typed).beyond_a_to_z().map(letter => letter.text).join(" ") == others
+  expect parsed(typed).beyond_a_to_z().map(letter => letter.label).join(" ") == others
 }
 
 test "a phrase needs a letter" { expect parse(each("", "  ", "?! ♥", "\u{308}")) is none }
 
-test "the phrase is shown on one line, with no control characters" {
-  expect parsed(" Ann\n\t&\u{1b}Jo\u{ffff}").text == "Ann & Jo"
+test "the title is on one line, with no control characters" {
+  expect parsed(" Ann\n\t&\u{1b}Jo\u{ffff}").title == "Ann & Jo"
 }
 
 test "the title keeps every character in Unicode, but for controls and spaces" {
@@ -55,23 +55,23 @@ test "the title keeps every character in Unicode, but for controls and spaces" {
       "{char}"
     }
 
-    expect (char, parsed("e{char}z").text) == (char, "e{shown}z")
+    expect (char, parsed("e{char}z").title) == (char, "e{shown}z")
   }
 }
 
-test "a direction mark still keeps an accent off the letter before it" {
-  expect texts("e\u{200e}\u{301}") == "E"
+test "a direction mark keeps an accent off the letter before it" {
+  expect labeled("e\u{200e}\u{301}") == "E"
 }
 
 // The Thai ำ is a letter that Unicode joins to whatever is before it.
 test "a space or an apostrophe that's joined to a letter is labeled in its plain form" {
-  expect texts("\u{2bc}ำ") == "'ำ"
-  expect texts("\t ำ") == "ำ"
-  expect texts("?{each("\u{a0}", "\t", "\u{200e}")}ำ") == " ำ"
+  expect labeled("\u{2bc}ำ") == "'ำ"
+  expect labeled("\t ำ") == "ำ"
+  expect labeled("?{each("\u{a0}", "\t", "\u{200e}")}ำ") == " ำ"
 }
 
 test "no letter from A to Z is lost, whatever is around it" (before: Text, after: Text) {
-  expect texts("{before} q {after}").contains("Q")
+  expect labeled("{before} q {after}").contains("Q")
 }
 
 test "a capital ẞ goes with ß" { expect places("WEIẞ") == places("Weiß") }
@@ -105,7 +105,7 @@ test "filler changes no thread, wherever it is" (picks: List<(u8, u8?)>) {
   expect parse(filled)?.letters == parse(plain)?.letters
 }
 
-test "even between two characters that would join" {
+test "filler changes no thread, even between two characters that would join" {
   for first in joining {
     for second in joining {
       for filler in fillers {
@@ -140,15 +140,15 @@ test "every character in Unicode gets the threads that it reads as" {
       expect (char, parse(typed)) == (char, none)
     } else if is_in(char, "LN") and 0 < found.size == bare.size {
       labels = form.char_list().map(part => "{unicode.upper_char(part)}").join(" ")
-      expect (char, texts(typed), places(typed)) == (char, labels, found.map(at => at % 26))
+      expect (char, labeled(typed), places(typed)) == (char, labels, found.map(at => at % 26))
     } else if is_in(char, "L") or unicode.is_digit(char) {
       label = unicode.nfc(typed).char_list().map(part => "{unicode.upper_char(part)}").join("")
-      expect (char, texts(typed)) == (char, label)
+      expect (char, labeled(typed)) == (char, label)
     } else if is_in(char, "N") and not form.char_list().any(part => is_in(part, "PS")) {
-      own = Letter { text: typed, place: (code - 65) % 26 }
+      own = Letter { label: typed, place: (code - 65) % 26 }
       expect (char, parse(typed)?.letters) == (char, [own])
       expect parsed("a{char}{char}z").beyond_a_to_z() == [own]
-      expect texts("a{char}{char}z") == "A {char} {char} Z"
+      expect labeled("a{char}{char}z") == "A {char} {char} Z"
     } else {
       expect (char, parse(typed)) == (char, none)
     }

@@ -11,7 +11,7 @@ import ./warp { Layout }
 const added_mark = "+"
 
 pub fn label(thread: Thread, phrase: Phrase) -> Text {
-  if thread.letter is some(at) { phrase.letters[at].text } else { added_mark }
+  if thread.letter is some(at) { phrase.letters[at].label } else { added_mark }
 }
 
 // A line for each shaft, with its letters from A to Z, and then the phrase's others.
@@ -20,7 +20,7 @@ pub fn key(mapping: Mapping, phrase: Phrase) -> List<Text> {
   loom.shafts.map(shaft => {
     var line = "Shaft {shaft}: {mapping.letters_on(shaft)}"
     for letter in others {
-      if mapping.shaft(letter.place) == shaft { line.add(" {letter.text}") }
+      if mapping.shaft(letter.place) == shaft { line.add(" {letter.label}") }
     }
 
     left_to_right(line)
