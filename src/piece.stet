@@ -9,10 +9,15 @@ import ./warp { Layout, is_mirrored }
 
 pub const max_length = 250_000  // The longest piece, in pattern rows.
 
+// How a line of threads or rows is made up from a repeat of `period` of them. It has the last
+// `before` of a repeat, then whole repeats, and then the first `after` of one.
+pub data Sequence { period: Int, before: Int, repeats: Int, after: Int }
+
 pub type Piece {
   pub readonly border: Size,           // The threads at each side, and the rows at each end.
-  pub readonly across: Layout,         // Where the repeats fall among the field's threads.
-  pub readonly along: Layout,          // Where they fall among its rows.
+  pub readonly motif_size: Size,       // The threads that hold the phrase, before it's mirrored.
+  pub readonly across: Sequence,       // The field's threads.
+  pub readonly along: Sequence,        // The field's rows.
   pub readonly threads: List<Thread>,  // The whole warp, from the left.
   pub readonly rows: List<Block>,      // All the pattern rows.
 }
@@ -21,7 +26,6 @@ pub type Piece {
 // Both borders, and a field of two rows.
 pub fn least_length(border: Size) -> Int { 2 * border + 2 }
 
-// The rows are those of a warp that has one more thread than the piece has rows.
 pub fn Piece.new(draft: Draft, length: Size, border: Size = 0) -> Piece {
   require length >= least_length(border)
 
@@ -40,10 +44,32 @@ pub fn Piece.new(draft: Draft, length: Size, border: Size = 0) -> Piece {
   threads = frame(draft.threads, border)
   proof skips.border_lengthens_none(draft, threads, border)
 
-  along = Layout { ..draft.layout, width: length + 1 - 2 * border }
-  lengthwise = along.fill(draft.motif())
-  prove if along == draft.layout { lengthwise == draft.threads }
+  // Each pair of neighboring threads gives a row, so the rows come from a warp of `length + 1`.
+  row_warp = Layout { ..draft.layout, width: length + 1 - 2 * border }
+  lengthwise = row_warp.fill(draft.motif())
+  prove if row_warp == draft.layout { lengthwise == draft.threads }
 
-  rows = rows_for(frame(lengthwise, border))
-  Piece { border, across: draft.layout, along, threads, rows }
+  Piece {
+    border,
+    motif_size: draft.layout.motif_size,
+    across: thread_sequence(draft.layout),
+    along: row_sequence(row_warp),
+    threads,
+    rows: rows_for(frame(lengthwise, border)),
+  }
+}
+
+// The rows between a layout's threads.
+fn row_sequence(layout: Layout) -> Sequence {
+  Sequence {
+    period: layout.period(),
+    before: layout.lead(),
+    repeats: layout.repeats(),
+    after: layout.trail(),
+  }
+}
+
+// The threads have one more than the rows, which closes the last whole repeat.
+fn thread_sequence(layout: Layout) -> Sequence {
+  Sequence { ..row_sequence(layout), after: layout.trail() + 1 }
 }

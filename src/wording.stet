@@ -1,12 +1,11 @@
 // What a draft says to the weaver, in words that the report and the pictures share.
 import unicode
 import ./estimate { Estimate }
-import ./loom { Block }
+import ./loom
 import ./mapping { Mapping }
 import ./motif { Thread }
 import ./phrase { Phrase }
-import ./piece { Piece }
-import ./warp { Layout }
+import ./piece { Piece, Sequence }
 
 const added_mark = "+"
 
@@ -30,61 +29,54 @@ pub fn key(mapping: Mapping, phrase: Phrase) -> List<Text> {
 // How to get the whole cloth from the one repeat that's written out.
 pub fn directions(piece: Piece) -> List<Text> {
   var lines: List<Text> = [
-    "The phrase is in columns 1-{piece.across.motif_size}, and then mirrored. A {added_mark} marks an added thread.",
+    "The phrase is in columns 1-{piece.motif_size}, and then mirrored. A {added_mark} marks an added thread.",
   ]
-  lines += threading(piece) + treadling(piece)
+  lines += edge_to_edge(:threads, piece.threads, piece.across, piece.border, each => "{each.shaft}")
+  lines += edge_to_edge(:rows, piece.rows, piece.along, piece.border, each => each.label())
   lines.push(
     "Follow each row with one of thin yarn (tabby), lifting 1 and 3, then 2 and 4, in turn."
   )
   lines
 }
 
-fn threading(piece: Piece) -> List<Text> {
-  count = piece.threads.size - 2 * piece.border
-  field = "Thread columns {sequence(piece.across, count)}: {count} threads."
-  if piece.border == 0 { return [field] }
+// The words that tell the directions for threads from those for rows.
+table Terms | field_opening: Str | noun: Str | border_opening: Str         | border_noun: Str {
+  threads   | "Thread columns"   | "threads" | "Thread a border on shafts" | "added threads"
+  rows      | "Weave rows"       | "rows"    | "Weave a border of rows"    | "rows"
+}
+
+// A line for the field's threads or rows, between a line for each border, if there are any.
+fn edge_to_edge<T>(
+  terms: Terms,
+  items: [T],
+  field: Sequence,
+  border: Size,
+  name_of: fn(T) -> Text,
+) -> List<Text> {
+  field_line = "{terms.field_opening} {spans(field)}: {items.size - 2 * border} {terms.noun}."
+  if border == 0 { return [field_line] }
 
   [
-    thread_border(piece.threads.first_items(piece.border)),
-    field,
-    thread_border(piece.threads.last_items(piece.border)),
+    border_line(terms, items.first_items(border), name_of),
+    field_line,
+    border_line(terms, items.last_items(border), name_of),
   ]
 }
 
-fn treadling(piece: Piece) -> List<Text> {
-  count = piece.rows.size - 2 * piece.border
-  field = "Weave rows {sequence(piece.along, count)}: {count} rows."
-  if piece.border == 0 { return [field] }
-
-  [
-    weave_border(piece.rows.first_items(piece.border)),
-    field,
-    weave_border(piece.rows.last_items(piece.border)),
-  ]
+// A border goes around and around the ring of shafts, so just its first time around is given.
+fn border_line<T>(terms: Terms, border: [T], name_of: fn(T) -> Text) -> Text {
+  names = border.first_items(loom.shafts.size).map(name_of).join(" ")
+  "{terms.border_opening} {names}, in turn: {border.size} {terms.border_noun}."
 }
 
-fn thread_border(threads: [Thread]) -> Text {
-  shafts = threads[..4].map(thread => "{thread.shaft}").join(" ")
-  "Thread a border on shafts {shafts}, in turn: {threads.size} added threads."
-}
-
-fn weave_border(rows: [Block]) -> Text {
-  labels = rows[..4].map(row => row.label()).join(" ")
-  "Weave a border of rows {labels}, in turn: {rows.size} rows."
-}
-
-// Which parts of the repeat make up `total` threads or rows.
-fn sequence(layout: Layout, total: Size) -> Text {
-  period = layout.period()
-  lead = layout.lead()
-  repeats = layout.repeats()
-  trail = total - lead - repeats * period
-
+// The parts of the repeat to use, as in "5-6, then 1-6 (2 times), then 1".
+fn spans(sequence: Sequence) -> Text {
+  Sequence { period, before, repeats, after } = sequence
   var parts = List<Text>()
-  if lead > 0 { parts.push(span(period - lead + 1, period)) }
+  if before > 0 { parts.push(span(period - before + 1, period)) }
   if repeats == 1 { parts.push(span(1, period)) }
   if repeats > 1 { parts.push("{span(1, period)} ({repeats} times)") }
-  if trail > 0 { parts.push(span(1, trail)) }
+  if after > 0 { parts.push(span(1, after)) }
   parts.join(", then ")
 }
 
