@@ -6,7 +6,7 @@ import ./loom { Shaft, Step }
 import ./mapping { Mapping }
 import ./motif { Thread, spells }
 import ./phrase { Phrase }
-import ./skips
+import ./proofs/skips
 import ./warp { Layout, is_centered, is_mirrored, repeats_every }
 
 // What the weaver asks of the cloth, in threads. The width includes a border on each side.

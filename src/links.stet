@@ -5,7 +5,7 @@
 import ./clarity { Totals }
 import ./loom { Block, Step }
 import ./motif { Thread, alternates }
-import ./skips { is_zigzag }
+import ./proofs/skips { is_zigzag }
 import ./warp { Layout }
 
 part proofs/routes, proofs/search
@@ -131,8 +131,8 @@ data Arrival { route: Route, previous: Size, step: Step }
 // If any steps keep to a limit of `max_skip` or more, then these do.
 pub spec fn skips_least(steps: [Step], anchors: [Thread], layout: Layout, max_skip: Int) -> Bool {
   every other: List<Step>, limit: Int {
-    if limit >= max_skip and skips.keeps_to(motif.linked(anchors, other), layout, limit) {
-      skips.keeps_to(motif.linked(anchors, steps), layout, limit)
+    if limit >= max_skip and skips.reaches_at_most(motif.linked(anchors, other), layout, limit) {
+      skips.reaches_at_most(motif.linked(anchors, steps), layout, limit)
     }
   }
 }

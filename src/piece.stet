@@ -4,7 +4,7 @@ import ./border { frame, frames }
 import ./draft { Draft, are_drawn_in, rows_for, skips_at_most }
 import ./loom { Block }
 import ./motif { Thread, alternates }
-import ./skips
+import ./proofs/skips
 import ./warp { Layout, is_mirrored }
 
 pub const max_length = 250_000  // The longest piece, in pattern rows.

@@ -46,7 +46,7 @@ spec fn Tally.is_open_at(self, threads: [Thread], end: Int) -> Bool {
     and (start == 0 or threads[start - 1].shaft != threads[start + 1].shaft)
 }
 
-spec fn keeps_to_until(threads: [Thread], layout: Layout, limit: Int, end: Int) -> Bool {
+spec fn reaches_at_most_until(threads: [Thread], layout: Layout, limit: Int, end: Int) -> Bool {
   every first: Int, last: Int {
     if last <= end and is_zigzag(threads, first, last) { skips.reach(layout, first, last) <= limit }
   }
@@ -59,7 +59,7 @@ proof fn tally_so_far(threads: [Thread], layout: Layout, max_skip: Int, limit: I
   spec tally = tally_of(threads[..end + 1], layout, max_skip)
   claim tally.is_open_at(threads, end)
   claim (tally.skip <= limit)
-    == (max_skip <= limit and keeps_to_until(threads, layout, limit, end - tally.rows))
+    == (max_skip <= limit and reaches_at_most_until(threads, layout, limit, end - tally.rows))
 
   decreases end
 
@@ -70,7 +70,7 @@ proof fn tally_is_right(threads: [Thread], layout: Layout, max_skip: Int, limit:
   require alternates(threads), threads.size == layout.motif_size, max_skip <= limit
   require layout.holds_repeat()
   claim (tally_of(threads, layout, max_skip).final_skip() <= limit)
-    == skips.keeps_to(threads, layout, limit)
+    == skips.reaches_at_most(threads, layout, limit)
 
   tally_so_far(threads, layout, max_skip, limit, threads.size - 1)
 }

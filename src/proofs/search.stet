@@ -98,7 +98,7 @@ proof fn final_skip_is_right(search: Search, steps: [Step], limit: Int) {
   require search.layout.motif_size == motif.size_with_links(search.anchors)
 
   spec threads = motif.linked(search.anchors, steps)
-  claim (search.final_skip(steps) <= limit) == skips.keeps_to(threads, search.layout, limit)
+  claim (search.final_skip(steps) <= limit) == skips.reaches_at_most(threads, search.layout, limit)
 
   route_threads_motif(search, steps, search.anchors.size - 1)
   tally_is_right(threads, search.layout, search.max_skip, limit)
@@ -112,8 +112,8 @@ proof fn least_tally_skips_least(search: Search, steps: [Step]) {
 
   prove every other: List<Step>, limit: Int {
     if limit >= search.max_skip
-        and skips.keeps_to(motif.linked(search.anchors, other), search.layout, limit) {
-      skips.keeps_to(motif.linked(search.anchors, steps), search.layout, limit)
+        and skips.reaches_at_most(motif.linked(search.anchors, other), search.layout, limit) {
+      skips.reaches_at_most(motif.linked(search.anchors, steps), search.layout, limit)
     }
   } by {
     final_skip_is_right(search, other, limit)

@@ -1,11 +1,11 @@
 // Proves that a motif tells how long the cloth's skips will be, before it's mirrored and repeated.
 // The search for links relies on that. It also proves that a border lengthens no skip. Nothing here
 // runs.
-import ./border { frames }
-import ./draft { Draft, is_skip, skips_at_most }
-import ./loom { Block }
-import ./motif { Thread, alternates, crosses_ring }
-import ./warp { Layout }
+import ../border { frames }
+import ../draft { Draft, is_skip, skips_at_most }
+import ../loom { Block }
+import ../motif { Thread, alternates, crosses_ring }
+import ../warp { Layout }
 
 // threads[first..=last] goes back and forth between two shafts, and so is part of one block.
 pub spec fn is_zigzag(threads: [Thread], first: Int, last: Int) -> Bool {
@@ -21,7 +21,9 @@ pub spec fn reach(layout: Layout, first: Int, last: Int) -> Int {
   rows + 1
 }
 
-pub spec fn keeps_to(motif: [Thread], layout: Layout, limit: Int) -> Bool {
+// No zigzag of the motif makes a skip that's over the limit. `motif_decides` proves that this is
+// the same as `Draft.keeps_to` for the draft that the motif gives.
+pub spec fn reaches_at_most(motif: [Thread], layout: Layout, limit: Int) -> Bool {
   every first: Int, last: Int {
     if is_zigzag(motif, first, last) { reach(layout, first, last) <= limit }
   }
@@ -29,7 +31,7 @@ pub spec fn keeps_to(motif: [Thread], layout: Layout, limit: Int) -> Bool {
 
 pub proof fn motif_decides(draft: Draft, motif: [Thread], limit: Int) {
   require draft.layout.spreads(motif, draft.threads), alternates(motif), crosses_ring(motif)
-  claim draft.keeps_to(limit) == keeps_to(motif, draft.layout, limit)
+  claim draft.keeps_to(limit) == reaches_at_most(motif, draft.layout, limit)
 
   if draft.keeps_to(limit) {
     prove every first: Int, last: Int {
@@ -41,7 +43,7 @@ pub proof fn motif_decides(draft: Draft, motif: [Thread], limit: Int) {
     }
   }
 
-  if keeps_to(motif, draft.layout, limit) {
+  if reaches_at_most(motif, draft.layout, limit) {
     has_two_blocks(motif)
     prove is_zigzag(motif, 0, 1)
     prove every row: Block, from: Int, to: Int {
@@ -131,7 +133,7 @@ proof fn zigzag_is_in_motif(
   limit: Int,
 ) {
   require layout.holds_repeat(), layout.spreads(motif, threads), is_zigzag(threads, first, last)
-  require keeps_to(motif, layout, limit), not is_zigzag(motif, 0, motif.size - 1)
+  require reaches_at_most(motif, layout, limit), not is_zigzag(motif, 0, motif.size - 1)
   claim last - first + 1 <= limit
 
   period = layout.period()
