@@ -1,7 +1,9 @@
 // Chooses a shaft for each added thread. Two would do for each, and the choice decides whether a
 // block grows or ends, so it matters as much to the pattern as the mapping does.
 //
-// This only proposes. The draft that comes of it is measured and scored afresh.
+// The draft that comes of it is measured and scored afresh, so the search can't get a draft
+// accepted that skips too far. But a rejection does rest on it: only the claim on `choose` shows
+// that no other choice would have had shorter skips. That it finds the clearest is only tested.
 import ./clarity { Totals }
 import ./loom { Block, Step }
 import ./motif { Thread, alternates }
@@ -39,20 +41,22 @@ fn Route.start(max_skip: Int) -> Route {
   }
 }
 
-// The merit once the open run has ended too.
+// The merit once the open run has ended too. `is_last` says that the motif ends with it.
 fn Route.ended(self, layout: Layout, is_last: Bool) -> Merit {
-  rows = @run.rows
-  joined = if is_last {
-    rows
-  } else if @run.is_first() {
-    min(rows, layout.after_first_repeat())
-  } else {
-    0
-  }
+  // A run spans one more thread than it has rows.
+  skip = @run.rows + @run.rows_beyond_mirror(layout, is_last) + 1
 
   var totals = @merit.totals
   @run.add_copies(edit totals, layout, is_last)
-  Merit { skip: max(@merit.skip, rows + joined + 1), totals }
+  Merit { skip: max(@merit.skip, skip), totals }
+}
+
+// A run at either end of the motif touches a mirror, so its skip carries on through this many rows
+// of its own image. The last run's image is always whole. The first run's belongs to the next
+// repeat, which the edge of the field may cut short.
+fn Run.rows_beyond_mirror(self, layout: Layout, is_last: Bool) -> Int {
+  if is_last { return @rows }
+  if @is_first() { min(@rows, layout.after_first_repeat()) } else { 0 }
 }
 
 // The cloth has a run twice in each whole repeat, and may have some of it beyond them on each side.
@@ -78,19 +82,24 @@ fn Run.add_copies(self, edit totals: Totals, layout: Layout, is_last: Bool) {
   }
 }
 
-// Of the routes through the whole motif, the one with the highest rank wins.
-fn Route.final_rank(self, layout: Layout) -> (Int, Int) {
-  claim result.0 == -@tally().final_skip()
+// Routes are compared by three costs, and a lower one is always better. In each, a shorter skip
+// comes first, and then a clearer pattern.
+
+// The cost of a route through the whole motif, which decides the winner.
+fn Route.final_cost(self, layout: Layout) -> (Int, Int) {
+  claim result.0 == @tally().final_skip()
 
   merit = @ended(layout, is_last: true)
-  (-merit.skip, merit.totals.score())
+  (merit.skip, -merit.totals.score())
 }
 
-// This only compares routes that have as many rows of each block.
-fn Route.rank(self) -> (Int, Int) { (-@merit.skip, @merit.totals.boldness) }
+// The cost of the runs that have ended. It decides between routes that are in the same `State`,
+// which have as many rows of each block, so that only their boldness can set their scores apart.
+fn Route.settled_cost(self) -> (Int, Int) { (@merit.skip, -@merit.totals.boldness) }
 
-// This sorts the routes that have done best so far to the front.
-fn Route.promise(self, layout: Layout) -> (Int, F64) {
+// The cost if the open run ended here. It's a guess at which routes to follow, when there isn't
+// room for them all.
+fn Route.estimated_cost(self, layout: Layout) -> (Int, F64) {
   merit = @ended(layout, is_last: false)
   (merit.skip, -merit.totals.unrounded_score())
 }
@@ -160,7 +169,7 @@ pub fn choose(anchors: [Thread], layout: Layout, max_skip: Int) -> List<Step> {
   }
 
   var best =
-    routes.find_max_by(route => route.final_rank(layout)) else panic("every route can be continued")
+    routes.find_min_by(route => route.final_cost(layout)) else panic("every route can be continued")
 
   // No route has shorter skips than the winner, and so no choice of steps does.
   spec winner = routes[best].tally()
@@ -202,7 +211,9 @@ fn cross_gap(routes: [Route], from: Thread, to: Thread, layout: Layout) -> List<
 
       route = before.across_gap(from, to, step, layout)
       state = State { run: route.run, rows_by_block: route.merit.totals.rows_by_block }
-      if best.get(state) is some(rival) and rival.route.rank() >= route.rank() { continue }
+      if best.get(state) is some(rival) and rival.route.settled_cost() <= route.settled_cost() {
+        continue
+      }
 
       best[state] = Arrival { route, previous, step }
     }
@@ -211,8 +222,8 @@ fn cross_gap(routes: [Route], from: Thread, to: Thread, layout: Layout) -> List<
   shortlist(best.values(), layout)
 }
 
-// Keeps the most promising arrivals that there's room for, and any other that might still have
-// shorter skips than all of them.
+// Keeps as many arrivals as there's room for, lowest estimated cost first, and any other that might
+// still have shorter skips than all of them.
 fn shortlist(arrivals: [Arrival], layout: Layout) -> List<Arrival> {
   claim every arrival in result { arrivals.has(arrival) }
   claim every arrival in arrivals { has_as_good(result, arrival.route.tally()) }
@@ -220,7 +231,7 @@ fn shortlist(arrivals: [Arrival], layout: Layout) -> List<Arrival> {
   room = max(route_budget / layout.motif_size, least_room)
   if arrivals.size <= room { return arrivals }
 
-  ranked = arrivals.sorted_by(arrival => arrival.route.promise(layout))
+  ranked = arrivals.sorted_by(arrival => arrival.route.estimated_cost(layout))
   var kept = copy ranked[..room]
 
   // The shortest runs go first, since each of them can stand in for many longer ones.

@@ -83,7 +83,7 @@ test "the search measures any route as its cloth would be measured" (
   }
 
   woven = Draft(layout, motif.link(anchors, steps))
-  expect route.final_rank(layout) == (-woven.longest_skip(), clarity.of(woven.rows))
+  expect route.final_cost(layout) == (woven.longest_skip(), -clarity.of(woven.rows))
 }
 
 // The search's time and memory are the number of gaps times the routes that it follows across each.
