@@ -1,16 +1,13 @@
 import ./loom { Shaft }
+import ./samples { digits }
 
 fn framed(shafts: [Shaft], size: Size) -> List<Thread> {
   frame(List.filled_by(shafts.size, at => Thread { shaft: shafts[at], letter: at }), size)
 }
 
-fn threading(shafts: [Shaft], size: Size) -> Text {
-  framed(shafts, size).map(thread => "{thread.shaft}").join("")
-}
-
 test "each border goes on around the ring the way that its edge was heading" {
-  expect threading([1, 2, 1], 5) == "41234" + "121" + "43214"
-  expect threading([3, 2, 1, 2], 4) == "3214" + "3212" + "3412"
+  expect digits(framed([1, 2, 1], 5)) == "41234" + "121" + "43214"
+  expect digits(framed([3, 2, 1, 2], 4)) == "3214" + "3212" + "3412"
 }
 
 test "a border's threads count as added" {

@@ -1,4 +1,4 @@
-import ./samples { draft_of }
+import ./samples { digits, draft_of, outcome_of }
 
 test "a skip may reach the limit, but not pass it" {
   expect judge([3, 2, 1, 2, 1], Limits { width: 41, max_skip: 7 }) is :sound(_, _)
@@ -26,21 +26,19 @@ test "a sound mapping beats a rejected one, however unclear it is" {
 }
 
 test "a name gets the threading that uses its blocks most evenly" {
-  name = phrase.parse("Charles Baker") else panic("it has letters")
-  design = clearest(try_all(name, Limits { width: 241, max_skip: 9 })) else panic("it fits")
+  design = outcome_of("Charles Baker", Limits { width: 241, max_skip: 9 }).design
   expect (design.mapping.name(), design.clarity) == ("common 1243", 803)
 
   threads = design.draft.repeat_threads()[..design.draft.layout.motif_size]
-  expect threads.map(thread => "{thread.shaft}").join("") == "323414143432121"
+  expect digits(threads) == "323414143432121"
   expect design.draft.longest_skip() == 7
 }
 
 test "a looser skip limit doesn't give a less clear cloth" {
-  name = phrase.parse(each("Charles Baker", "Margaret Atwater")) else panic("it has letters")
-  scores = [5, 6, 7, 8, 9].filter_map(
-    max_skip => clearest(try_all(name, Limits { width: 241, max_skip }))?.clarity
+  name = each("Charles Baker", "Margaret Atwater")
+  scores = [5, 6, 7, 8, 9].map(
+    max_skip => outcome_of(name, Limits { width: 241, max_skip }).design.clarity
   )
-  expect scores.size == 5
   expect scores == scores.sorted()
 }
 
@@ -48,6 +46,5 @@ test "a looser skip limit doesn't give a less clear cloth" {
 // search finds 871, for threes 1243.
 test "a phrase that's too long to search in full still comes close to its best" {
   typed = "The quick brown fox jumps over the lazy dog, and runs home to the old coverlet"
-  words = phrase.parse(typed) else panic("it has letters")
-  expect clearest(try_all(words, Limits { width: 401, max_skip: 9 }))?.clarity == 870
+  expect outcome_of(typed, Limits { width: 401, max_skip: 9 }).design.clarity == 870
 }

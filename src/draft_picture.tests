@@ -1,5 +1,5 @@
 import ./report
-import ./samples
+import ./samples { Outcome }
 import ./weaver
 
 // Returns the picture, and the report that's printed with it.
@@ -10,9 +10,8 @@ fn drawn(
   length: Size? = none,
   sett: estimate.Sett? = none,
 ) -> (Text, Text) {
-  words = phrase.parse(typed) else panic("it has letters")
-  trials = compare.try_all(words, compare.Limits { width, max_skip: 9, border })
-  design = compare.clearest(trials) else panic("it fits")
+  limits = compare.Limits { width, max_skip: 9, border }
+  Outcome { phrase: words, trials, design } = samples.outcome_of(typed, limits)
   piece = Piece(design.draft, length else (width - 1), border)
   needs = sett.map(given => estimate.of(piece, given))
   (
@@ -30,6 +29,13 @@ fn marks(picture: Str, classes: [Str]) -> List<(Int, Int)> {
     .map(line => (weaver.attribute(line, "x") / cell, weaver.attribute(line, "y") / cell))
 }
 
+fn thread_marks(picture: Str) -> List<(Int, Int)> {
+  marks(picture, ["letter-thread", "added-thread"])
+}
+
+// The classes of the labels above the threads.
+const label_classes: [Str] = ["letter", "mirrored", "added"]
+
 fn words_in(picture: Str, classes: [Str]) -> List<Text> {
   elements(picture, classes).map(line => "{line.trim_suffix("</text>").cut('>').1 else ""}")
 }
@@ -45,12 +51,12 @@ fn shaft_at(row: Int) -> Int { threading_top / cell + 4 - row }
 test "the threading is the printed one, with each letter above its thread" {
   (picture, printed) = drawn(each("A", "Ada Lovelace", "Zoë Юля 1848"))
   labels = weaver.cells(printed, "Letter")
-  threads = marks(picture, ["letter-thread", "added-thread"])
+  threads = thread_marks(picture)
   columns = threads.map(((column, _)) => column)
   expect columns == List.filled_by(labels.size, at => margin / cell + at)
   expect threads.map(((_, row)) => "{shaft_at(row)}") == weaver.cells(printed, "Shaft")
-  expect words_in(picture, ["letter", "mirrored", "added"]) == labels
-  expect marks(picture, ["letter", "mirrored", "added"]).map(((column, _)) => column) == columns
+  expect words_in(picture, label_classes) == labels
+  expect marks(picture, label_classes).map(((column, _)) => column) == columns
 
   added = marks(picture, ["added-thread"])
   for at, thread in threads { expect added.has(thread) == (labels[at] == "+") }
@@ -58,7 +64,7 @@ test "the threading is the printed one, with each letter above its thread" {
 
 test "the drawdown is what the threading, the tie-up and the printed rows weave" {
   (picture, printed) = drawn(each("A", "Ada Lovelace", "A Name in the Coverlet"))
-  threads = marks(picture, ["letter-thread", "added-thread"])
+  threads = thread_marks(picture)
   lifts = marks(picture, ["lift"])
   treadles = marks(picture, ["row"]).map(((column, _)) => column)
   names = words_in(picture, ["treadle"])
@@ -87,7 +93,7 @@ fn numbers(picture: Str) -> List<(Text, Int, Int)> {
 
 test "each thread is level with the number of its shaft" {
   (picture, printed) = drawn(each(phrases))
-  threads = marks(picture, ["letter-thread", "added-thread"])
+  threads = thread_marks(picture)
   shafts = numbers(picture).filter(((_, column, _)) => column < threads[0].0)
   expect shafts.map(((number, _, _)) => number).sorted() == ["1", "2", "3", "4"]
 
@@ -97,7 +103,7 @@ test "each thread is level with the number of its shaft" {
 
 test "the first and every fifth column and row has its own number" {
   (picture, _) = drawn(each(phrases))
-  labels = marks(picture, ["letter", "mirrored", "added"])
+  labels = marks(picture, label_classes)
   rows = marks(picture, ["row"])
   last_treadle = marks(picture, ["treadle"])[3].0
   var expected = List<(Text, Int, Int)>()
@@ -113,8 +119,8 @@ test "the first and every fifth column and row has its own number" {
 
 test "the two shaded columns are the ends of the phrase, and the threading turns on each" {
   (picture, printed) = drawn(each(phrases))
-  threads = marks(picture, ["letter-thread", "added-thread"])
-  labels = words_in(picture, ["letter", "mirrored", "added"])
+  threads = thread_marks(picture)
+  labels = words_in(picture, label_classes)
   grid = elements(picture, ["grid"])[0]
   shaded = elements(picture, ["turn"])
   turns = marks(picture, ["turn"]).map(((column, _)) => column - threads[0].0)
@@ -221,11 +227,7 @@ test "a weaver who has only this sheet gets the printed cloth" {
   width = each(99, 100, 241)
   (picture, printed) = drawn(each(phrases), width)
   directions = words_in(picture, ["note"]).join("\n")
-  threads = weaver.follow(
-    directions,
-    "Thread columns ",
-    marks(picture, ["letter-thread", "added-thread"]).sorted(),
-  )
+  threads = weaver.follow(directions, "Thread columns ", thread_marks(picture).sorted())
   rows =
     weaver.follow(directions, "Weave rows ", marks(picture, ["row"]).sorted_by(((_, row)) => row))
   lifts = marks(picture, ["lift"])

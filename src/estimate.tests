@@ -15,11 +15,11 @@ test "a warp thread is rounded up, unless it's exactly whole" {
   expect [1199, 1200, 1201].map(length => for_twill(36, length, 24).thread_inches) == [91, 91, 92]
 }
 
-test "so is the whole warp" {
+test "the whole warp is rounded up to yards, unless it's exactly whole" {
   expect [36, 37].map(width => for_twill(width, 1200, 24).warp_yards) == [91, 94]
 }
 
-test "so is the weft, but not row by row" {
+test "the weft is rounded up to yards as a whole, and not row by row" {
   expect [359, 360, 361].map(length => for_twill(50, length, 50).weft_yards) == [11, 11, 12]
 }
 

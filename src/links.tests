@@ -1,21 +1,26 @@
 import ./draft { Draft }
 import ./loom { Shaft }
+import ./samples { digits }
 
-fn chosen(letter_shafts: [Shaft], max_skip: Int) -> Text {
+fn chosen_motif(anchors: [Thread], layout: Layout, max_skip: Int) -> List<Thread> {
+  motif.link(anchors, choose(anchors, layout, max_skip))
+}
+
+fn chosen_shafts(letter_shafts: [Shaft], max_skip: Int) -> Text {
   anchors = motif.anchors(letter_shafts)
   layout = Layout { width: 999, motif_size: motif.linked_size(anchors) }
-  motif.link(anchors, choose(anchors, layout, max_skip)).map(thread => "{thread.shaft}").join("")
+  digits(chosen_motif(anchors, layout, max_skip))
 }
 
 test "a block grows as far as the limit allows" {
-  expect chosen([3, 4, 1, 2, 1, 1, 2, 3], 6) == "341212123"
-  expect chosen([3, 4, 1, 2, 1, 1, 2, 3], 5) == "341214123"
+  expect chosen_shafts([3, 4, 1, 2, 1, 1, 2, 3], 6) == "341212123"
+  expect chosen_shafts([3, 4, 1, 2, 1, 1, 2, 3], 5) == "341214123"
 }
 
 test "two blocks of four threads beat one of six beside one of two" {
-  expect chosen([3, 4, 1, 1, 1, 2, 3], 6) == "341412123"
-  expect chosen([3, 4, 1, 1, 1, 2, 3], 4) == "341412123"
-  expect chosen([3, 4, 1, 1, 1, 2, 3], 3) == "341214123"
+  expect chosen_shafts([3, 4, 1, 1, 1, 2, 3], 6) == "341412123"
+  expect chosen_shafts([3, 4, 1, 1, 1, 2, 3], 4) == "341412123"
+  expect chosen_shafts([3, 4, 1, 1, 1, 2, 3], 3) == "341214123"
 }
 
 type FewShafts = List<Shaft> where 1 <= it.size <= 8
@@ -42,14 +47,14 @@ test "a mapping is rejected only if no choice of added threads could save it" (
 ) {
   anchors = motif.anchors(letter_shafts)
   layout = layout_for(anchors, spare)
-  found = Draft(layout, motif.link(anchors, choose(anchors, layout, max_skip))).longest_skip()
+  found = Draft(layout, chosen_motif(anchors, layout, max_skip)).longest_skip()
   for other in every_draft(anchors, layout) { expect found <= max(other.longest_skip(), max_skip) }
 }
 
 fn check_is_clearest(letter_shafts: [Shaft], max_skip: Int, spare: Size) {
   anchors = motif.anchors(letter_shafts)
   layout = layout_for(anchors, spare)
-  found = clarity.of(Draft(layout, motif.link(anchors, choose(anchors, layout, max_skip))).rows)
+  found = clarity.of(Draft(layout, chosen_motif(anchors, layout, max_skip)).rows)
   for other in every_draft(anchors, layout) {
     if other.longest_skip() <= max_skip { expect clarity.of(other.rows) <= found }
   }
@@ -57,7 +62,7 @@ fn check_is_clearest(letter_shafts: [Shaft], max_skip: Int, spare: Size) {
 
 type WideSpare = Int where 0 <= it <= 100
 
-test "no other choice within the limit weaves a clearer cloth" (
+test "no other choice of links within the limit weaves a clearer cloth" (
   letter_shafts: FewShafts,
   max_skip: SmallLimit,
   spare: WideSpare,
@@ -65,7 +70,7 @@ test "no other choice within the limit weaves a clearer cloth" (
   check_is_clearest(letter_shafts, max_skip, spare)
 }
 
-test "nor does one for twelve letters that all need links" {
+test "the search finds the clearest cloth for twelve letters that all need links" {
   check_is_clearest([1, 1, 3, 1, 3, 3, 3, 1, 1, 1, 3, 1], each(5, 9), each(0, 67))
 }
 

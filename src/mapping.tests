@@ -1,3 +1,5 @@
+import ./samples { parsed }
+
 fn key(grouping: Grouping, order: Order = :straight) -> Text {
   List.filled_by(4, at => Mapping { grouping, order }.letters_on(at + 1)).join(" ")
 }
@@ -11,7 +13,7 @@ test "each grouping splits the alphabet as its name says" {
 }
 
 test "the commonest letters are dealt evenly among the shafts" {
-  by_frequency = phrase.parse("ETAOIN SHRDLCUMWFGYPBVKJXQZ") else panic("it has letters")
+  by_frequency = parsed("ETAOIN SHRDLCUMWFGYPBVKJXQZ")
   shafts = Mapping { grouping: :common, order: :straight }.shafts(by_frequency)
   for at, shaft in shafts { expect shaft == at % 4 + 1 }
 }

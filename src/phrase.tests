@@ -1,4 +1,5 @@
-fn parsed(typed: Str) -> Phrase { parse(typed) else panic("the phrase has a letter") }
+import ./samples { parsed }
+
 fn labeled(typed: Str) -> Text { parsed(typed).letters.map(letter => letter.label).join(" ") }
 fn places(typed: Str) -> List<Place> { parsed(typed).letters.map(letter => letter.place) }
 

@@ -1,11 +1,8 @@
-import ./phrase
-import ./samples { square }
+import ./samples { outcome_of, square }
 
 fn printed(typed: Str) -> Text {
-  words = phrase.parse(typed) else panic("it has letters")
-  trials = compare.try_all(words, compare.Limits { width: 41, max_skip: 41 })
-  design = compare.clearest(trials) else panic("it fits")
-  instructions(words, design, square(design.draft), none)
+  outcome = outcome_of(typed, compare.Limits { width: 41, max_skip: 41 })
+  instructions(outcome.phrase, outcome.design, square(outcome.design.draft), none)
 }
 
 // Without these left-to-right marks, a browser or a terminal may show the whole line backward.

@@ -1,13 +1,8 @@
 import ./loom { Shaft }
-
-fn threaded(letter_shafts: [Shaft]) -> List<Thread> {
-  anchors = motif.anchors(letter_shafts)
-  motif.link(anchors, List.filled(anchors.size - 1, loom.Step.up))
-}
+import ./samples { digits, motif_of }
 
 fn twill(width: Size) -> Text {
-  threads = Layout { width, motif_size: 4 }.fill(threaded([1, 2, 3, 4]))
-  threads.map(thread => "{thread.shaft}").join("")
+  digits(Layout { width, motif_size: 4 }.fill(motif_of([1, 2, 3, 4])))
 }
 
 test "a mirror and a repeat each turn on a single thread" {
@@ -22,7 +17,7 @@ test "spare width is shared between the edges, with an odd thread going to the r
 }
 
 test "an odd width reads the same from either edge" (first: Shaft, rest: List<Shaft>, spare: u8) {
-  threads = threaded([first] + rest)
+  threads = motif_of([first] + rest)
   width = least_width(threads.size) + 2 * Int(spare)
   filled = Layout { width, motif_size: threads.size }.fill(threads)
   expect filled == filled.reversed()
