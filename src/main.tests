@@ -10,59 +10,49 @@ import ./estimate { Sett }
 import ./mapping { Mapping }
 import ./weaver
 
-fn with_tool(scene: fn()) { scenarios.run(main, autostart: false, scene) }
+pub fn with_tool(scene: fn()) { scenarios.run(main, autostart: false, scene) }
 
-test "a phrase with nothing to weave is refused" with scenarios {
-  typed = each("?!", "\u{3164}\u{640} ⑴")
-  with_tool(() => {
-    expect run_command("'{typed}' -w 99")
-      == CommandResult { exit_code: 2, stderr: "coverlet: the phrase has no letters or digits\n" }
-  })
+const reports = embed "golden/"
+
+pub fn golden(file: Str) -> Text {
+  (_, bytes) = reports.first_where(((name, _)) => name == file) else panic("it's in golden/")
+  bytes.utf8_lossy()
 }
 
-type HighByte = u8 where it >= 128
-
-test "a phrase with a byte that can't be read is refused, wherever it is" (byte: HighByte)
-    with scenarios {
-  (before, after) = each(("", "Ada"), ("Zoë", "Юля"), ("Ada ", ""), ("", ""))
-  typed = "{before}{system.decode_file_name([byte])}{after}"
-  with_tool(() => {
-    result = run_command("{shlex.quote(typed)} -w 99")
-    expect result.exit_code == 2 and result.stderr == "coverlet: PHRASE: isn't UTF-8 (see --help)\n"
-    expect pictures() == (none, none)
-  })
+pub fn check_report(arguments: Str, file: Str) {
+  expect run_command(arguments) == CommandResult { exit_code: 0, stdout: golden(file) }
 }
 
-test "a missing or impossible number is refused" with scenarios {
-  options = each("", "-w 0", "-w -5", "-w wide", "-w 99 -s 0", "-w 99999999999999999999")
-  with_tool(() => { expect run_command("Ada {options}").exit_code == 2 })
+// The option that names this mapping, if there is one.
+pub fn naming(named: Mapping?) -> Text { named.map(each => "--mapping '{each}'") else "" }
+
+// The mapping's name on a line of the printed comparison.
+pub fn name_on(mapping_line: Str) -> Str { mapping_line.cut_text("  ").0 }
+
+// The draft and the cloth in the default folder.
+pub fn pictures() -> (Text?, Text?) {
+  (read_file("coverlet/draft.svg"), read_file("coverlet/cloth.svg"))
 }
 
-test "a mistyped width is refused, and the error gives the widest cloth" with scenarios {
-  width = each(250001, 1000000000000)
-  with_tool(() => {
-    result = run_command("Ada --width {width}")
-    expect result.exit_code == 2 and result.stdout == "" and result.stderr.contains("250000")
-  })
+// Runs the command over two old pictures, and expects it to leave both as they were.
+pub fn run_over_old_pictures(arguments: Str) -> CommandResult {
+  write_file("coverlet/draft.svg", "old draft")
+  write_file("coverlet/cloth.svg", "old cloth")
+  result = run_command(arguments)
+  expect pictures() == ("old draft", "old cloth")
+  result
 }
 
-test "the largest Int is refused as a width" with scenarios {
-  with_tool(() => {
-    expect run_command("Ada -w {Int.max_value()}").exit_code == 2
-  })
+pub fn mode_of(path: Path) -> Int? {
+  main_host().run_function(() => file_details.metadata(path, follow: false)?.mode)
 }
 
-type TooWide = Int where it > 250000
-
-test "so is any width over the limit, even one that no Int can hold" (width: TooWide)
-    with scenarios {
-  zeros = "0".repeat(each(0, 20, 60))
-  with_tool(() => {
-    write_file("coverlet/draft.svg", "old draft")
-    write_file("coverlet/cloth.svg", "old cloth")
-    result = run_command("Ada -w {width}{zeros}")
-    expect result.exit_code == 2 and result.stdout == "" and result.stderr.contains("250000")
-    expect pictures() == ("old draft", "old cloth")
+// Every name on the disk, with its identity, size, time, mode and contents.
+pub fn all_files() -> List<(Text, io.Stat?, Int?, Text?)> {
+  main_host().run_function(() => io.walk(".", _ => true)).map(entry => {
+    // A folder's time changes when a temporary file comes and goes.
+    stat = if entry.stat.kind == :folder { none } else { some(entry.stat) }
+    (entry.name, stat, mode_of(entry.path), read_file(entry.name))
   })
 }
 
@@ -93,17 +83,6 @@ test "the report compares the mappings, and spells out the chosen one" with scen
       Row A lifts 3 and 4, B lifts 1 and 4, C lifts 1 and 2, D lifts 2 and 3.
       """)
   })
-}
-
-const reports = embed "golden/"
-
-fn golden(file: Str) -> Text {
-  (_, bytes) = reports.first_where(((name, _)) => name == file) else panic("it's in golden/")
-  bytes.utf8_lossy()
-}
-
-fn check_report(arguments: Str, file: Str) {
-  expect run_command(arguments) == CommandResult { exit_code: 0, stdout: golden(file) }
 }
 
 test "a pasted name is woven as it reads, and titled as it was typed" with scenarios {
@@ -199,12 +178,9 @@ test "and so they do with each of those parts between spaces" with scenarios {
   with_tool(() => check_title_of([:letter, :space, part, :space]))
 }
 
-test "the widest cloth can be woven, and --help gives its width" with scenarios {
+test "the widest cloth can be woven" with scenarios {
   set_time_limit(120s)
-  with_tool(() => {
-    check_report("Ada --width 250000", "widest.txt")
-    expect run_command("--help").stdout.contains("250000")
-  })
+  with_tool(() => check_report("Ada --width 250000", "widest.txt"))
 }
 
 // The first mapping puts A and B in one block, so the yarn has to skip them all.
@@ -281,8 +257,6 @@ data Spelling {
 }
 
 fn capitals(name: Str) -> Spelling { Spelling { typed: name, written: name, plain: name } }
-
-fn naming(named: Mapping?) -> Text { named.map(each => "--mapping '{each}'") else "" }
 
 // Runs the command, weaves what it printed, and holds the result to the spec.
 fn check_by_weaving(name: Spelling, width: Int, max_skip: Int, named: Mapping? = none) {
@@ -518,36 +492,6 @@ test "if the borders leave no field, the needed widths include them" with scenar
   })
 }
 
-test "a length is refused outside the limits for its border, and the error gives those"
-    with scenarios {
-  length = each(-1, 0, 1, 2, 24, 25, 250001)
-  with_tool(() => check_refused("--border 12 --length {length}", "--length must be 26 to 250000"))
-}
-
-test "a piece's number is refused outside its limits, and the error gives them" with scenarios {
-  (option, least, most) = each(("--border", 4, 1000), ("--length", 2, 250000), ("--sett", 1, 200))
-  value = each("{least - 1}", "{most + 1}", "0", "-7", "9".repeat(30), "-{"9".repeat(30)}")
-  with_tool(() => check_refused("{option} {value}", "{option} must be {least} to {most}"))
-}
-
-test "a length that no Int can hold gets the limits of a piece with no border" with scenarios {
-  with_tool(
-    () => check_refused("--border 12 --length {"9".repeat(30)}", "--length must be 2 to 250000")
-  )
-}
-
-test "a length's limits are tested only once the other options have been read" with scenarios {
-  with_tool(() => check_refused("--length 0 --sett 0", "--sett must be 1 to 200"))
-}
-
-fn check_refused(options: Str, message: Str) {
-  write_file("coverlet/draft.svg", "old draft")
-  write_file("coverlet/cloth.svg", "old cloth")
-  expect run_command("Ada --width 121 {options}")
-    == CommandResult { exit_code: 2, stderr: "coverlet: {message} (see --help)\n" }
-  expect pictures() == ("old draft", "old cloth")
-}
-
 type ShortName = List<phrase.Place> where 1 <= it.size <= 7
 type FieldWidth = Int where 29 <= it <= 70  // These hold any short name, by any mapping.
 type FieldLength = Int where 2 <= it <= 90
@@ -623,19 +567,6 @@ fn check_sett(arguments: Str, sett: Sett) {
     == CommandResult { exit_code: 0, stdout: plain.replace("\nSaved ", "\n{added}\n\nSaved ") }
 }
 
-test "--help explains a piece's options, with their limits" with scenarios {
-  (option, limits) = each(
-    ("--border THREADS", "(4 to 1000"),
-    ("--length ROWS", "(2 to 250000"),
-    ("--sett THREADS", "(1 to 200"),
-  )
-  with_tool(() => {
-    expect run_command("--help").stdout
-      .lines()
-      .any(line => line.contains(option) and line.contains(limits))
-  })
-}
-
 test "a named mapping is spelled out, however low its score" with scenarios {
   (arguments, name, file) = each(
     ("Sarah --width 337", "zigzag 1234", "runner_up.txt"),
@@ -651,21 +582,6 @@ test "a named mapping is spelled out, however low its score" with scenarios {
   })
 }
 
-test "any other name is refused, and the error lists the 18 that are printed" with scenarios {
-  name = each("zigzag", "'Zigzag 1234'", "''", "", "'zigzag 1234 '", "-zigzag")
-  names = golden("runner_up.txt").lines()[..18].map(line => "\"{name_on(line)}\"").join(", ")
-  with_tool(() => check_refused("--mapping {name}", "--mapping must be one of {names}"))
-}
-
-test "a name without its quotes is refused, since its number counts as a second phrase"
-    with scenarios {
-  with_tool(
-    () => check_refused("--mapping zigzag 1234", "too many arguments for PHRASE: expected 1")
-  )
-}
-
-fn name_on(mapping_line: Str) -> Str { mapping_line.cut_text("  ").0 }
-
 // In the first two cases another mapping is sound. In the others none is, but another needs less.
 test "a named mapping that's rejected isn't woven, and the advice is for that mapping"
     with scenarios {
@@ -677,15 +593,11 @@ test "a named mapping that's rejected isn't woven, and the advice is for that ma
   )
   with_tool(() => {
     lines = run_command("Ada {options} -o unnamed").stdout.lines()[..18].join("\n")
-    write_file("coverlet/draft.svg", "old draft")
-    write_file("coverlet/cloth.svg", "old cloth")
-    expect run_command("Ada {options} --mapping 'quarters 1234'") == CommandResult {
+    expect run_over_old_pictures("Ada {options} --mapping 'quarters 1234'") == CommandResult {
       exit_code: 1,
       stdout: "{lines.replace("  <- chosen", "")}\n",
       stderr: "coverlet: quarters 1234 was rejected. {advice}.\n",
     }
-
-    expect pictures() == ("old draft", "old cloth")
   })
 }
 
@@ -755,19 +667,8 @@ test "a named mapping's borders, rows and supplies are those that I'd work out b
   })
 }
 
-test "--help explains how to name a mapping" with scenarios {
-  with_tool(() => {
-    help = run_command("--help").stdout
-    expect help.contains("--mapping NAME") and help.contains(`"zigzag 1234"`)
-  })
-}
-
 test "two runs at once leave the draft and the cloth of just one" with scenarios {
   with_tool(() => check_concurrent("Ada -w 21", "Jo -w 15"))
-}
-
-fn pictures() -> (Text?, Text?) {
-  (read_file("coverlet/draft.svg"), read_file("coverlet/cloth.svg"))
 }
 
 test "a run that's refused leaves the old pictures alone" with scenarios {
@@ -796,10 +697,6 @@ test "a run that's cut short never leaves a draft beside another run's cloth" wi
 
 fn set_mode(path: Path, mode: Int) {
   main_host().run_function(() => file_details.chmod(path, mode))
-}
-
-fn mode_of(path: Path) -> Int? {
-  main_host().run_function(() => file_details.metadata(path, follow: false)?.mode)
 }
 
 test "a run that's refused for write-protected pictures leaves them both" with scenarios {
@@ -909,15 +806,6 @@ fn Occupant.put_at(self, path: Path) {
   }
 
   if @mode is some(mode) { set_mode(path, mode) }
-}
-
-// Every name on the disk, with its identity, size, time, mode and contents.
-fn all_files() -> List<(Text, io.Stat?, Int?, Text?)> {
-  main_host().run_function(() => io.walk(".", _ => true)).map(entry => {
-    // A folder's time changes when a temporary file comes and goes.
-    stat = if entry.stat.kind == :folder { none } else { some(entry.stat) }
-    (entry.name, stat, mode_of(entry.path), read_file(entry.name))
-  })
 }
 
 test "whatever is in the pictures' places, a run replaces both in their modes, or changes nothing"
