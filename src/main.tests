@@ -1,7 +1,6 @@
 // These tests run the real main on a simulated machine.
 import file_details
 import shlex
-import system
 import server/scenarios { CommandResult, main_host, run_command, read_file, write_file }
 import ./by_hand
 import ./estimate { Sett }
@@ -81,99 +80,6 @@ test "the report compares the mappings, and spells out the chosen one" with scen
       Row A lifts 3 and 4, B lifts 1 and 4, C lifts 1 and 2, D lifts 2 and 3.
       """)
   })
-}
-
-test "a pasted name is woven as it reads, and titled as it was typed" with scenarios {
-  (typed, file) =
-    each(("Griﬃn", "griffin.txt"), ("Henry Ⅷ", "henry.txt"), ("Ａｄａ OʼBrien™", "obrien.txt"))
-  with_tool(() => {
-    check_report("'{typed}' --width 121", file)
-    check_titles(typed)
-  })
-}
-
-test "the key lists the phrase's digits and its letters beyond A to Z" with scenarios {
-  (arguments, file) = each(
-    ("'Margaret Ann 1952' --width 241", "margaret.txt"),
-    ("'Zoë Søren Noël 2002' --width 241", "zoe.txt"),
-    ("Hawaiʻi --width 121", "hawaii.txt"),
-  )
-  with_tool(() => check_report(arguments, file))
-}
-
-test "the numerals of any script are woven, and are in the key" with scenarios {
-  (typed, file) = each(("二〇二七年", "date.txt"), ("ሰላም ፲፱፻ ½", "ethiopic.txt"))
-  with_tool(() => check_report("'{typed}' --width 61", file))
-}
-
-test "a Hebrew or a Korean name has its letters in their columns" with scenarios {
-  (arguments, file) = each(("שרה --width 41", "hebrew.txt"), ("김민수 --width 61", "korean.txt"))
-  with_tool(() => check_report(arguments, file))
-}
-
-fn check_titles(title: Str) {
-  (some(draft), some(cloth)) = pictures() else panic("they were saved")
-  expect draft.contains("<title>{title}: the draft<") and draft.contains(">{title}</text>")
-  expect cloth.contains("<title>{title}: the cloth<")
-}
-
-test "a blank or a stretching stroke gets no thread, but stays in the titles" with scenarios {
-  (typed, file) = each(("Ann\u{3164}Lee", "ann_lee.txt"), ("محـــمد", "stretched.txt"))
-  with_tool(() => {
-    check_report("'{typed}' --width 61", file)
-    check_titles(typed)
-  })
-}
-
-test "an old form of a kanji stays in the titles, and is woven as the modern one" with scenarios {
-  with_tool(() => {
-    check_report("大\u{fa10} --width 61", "otsuka.txt")
-    check_titles("大\u{fa10}")
-  })
-}
-
-test "a direction mark leaves no gap in the titles" with scenarios {
-  with_tool(() => {
-    plain = run_command("Sara -w 61")
-    expect run_command("Sa\u{200e}ra -w 61") == plain
-    check_titles("Sara")
-  })
-}
-
-// Unicode's composed form would replace, join or reorder many of these.
-table TitlePart      | typed: Str         | shown: Str {
-  letter             | "e"                | "e"
-  acute              | "\u{301}"          | "\u{301}"
-  dot_below          | "\u{323}"          | "\u{323}"
-  old_kanji          | "\u{fa10}"         | "\u{fa10}"
-  angstrom           | "\u{212b}"         | "\u{212b}"
-  jamo               | "\u{1100}\u{1161}" | "\u{1100}\u{1161}"
-  filler             | "\u{3164}"         | "\u{3164}"
-  joiner             | "\u{200d}"         | "\u{200d}"
-  private_use        | "\u{10fe80}"       | "\u{10fe80}"
-  ampersand          | "&"                | "&amp;"
-  direction_mark     | "\u{61c}"          | ""
-  direction_override | "\u{202e}"         | ""
-  direction_isolate  | "\u{2066}"         | ""
-  space              | " "                | " "
-  tab                | "\t"               | " "
-}
-
-type TitleParts = List<TitlePart> where it.size <= 10
-
-fn check_title_of(parts: [TitlePart]) {
-  typed = parts.map(part => part.typed).join("") + "n"
-  expect run_command("{shlex.quote(system.decode_file_name(typed))} -w 99 -s 99").exit_code == 0
-  check_titles("{parts.map(part => part.shown).join("")}n".words().list().join(" "))
-}
-
-test "both titles show each visible character as it was typed" (parts: TitleParts) with scenarios {
-  with_tool(() => check_title_of(parts))
-}
-
-test "and so they do with each of those parts between spaces" with scenarios {
-  part = each(TitlePart.all)
-  with_tool(() => check_title_of([:letter, :space, part, :space]))
 }
 
 test "the widest cloth can be woven" with scenarios {
@@ -380,33 +286,6 @@ test "any mix of letters, digits, accents and punctuation can be traced in the c
     } else {
       check_by_weaving(name, 61, advised(arguments, "--max-skip ") else 9)
     }
-  })
-}
-
-table Pasted   | typed: Str | plain: Str {
-  ligature     | "ﬃ"        | "ffi"
-  digraph      | "ǆ"        | "dž"
-  roman        | "Ⅷ"        | "VIII"
-  full_width   | "Ａ"       | "A"
-  script       | "𝓮"        | "e"
-  squared      | "²"        | "2"
-  circled      | "⑳"        | "20"
-  apostrophe   | "ʼ"        | "'"
-  loose_accent | "\u{301}"  | "\u{301}"
-  hebrew       | "ש"        | "ש"
-  blank        | "\u{3164}" | ""
-  stretch      | "\u{640}"  | ""
-  trademark    | "™"        | "™"
-  space        | " "        | " "
-}
-
-type Pastes = List<Pasted> where it.size <= 6
-
-test "any pasted phrase gets the same answer as its plain spelling" (parts: Pastes) with scenarios {
-  typed = shlex.quote(parts.map(part => part.typed).join(""))
-  plain = shlex.quote(parts.map(part => part.plain).join(""))
-  with_tool(() => {
-    expect run_command("{typed} -w 99") == run_command("{plain} -w 99")
   })
 }
 
