@@ -31,7 +31,6 @@ None.
 - The titles keep filler, and leave out invisible direction marks and direction controls, with no space in their place. Any other control character counts as a space. A run of spaces becomes one, and those at either end are dropped.
 
 ### The cloth
-- Clarity is a score that favors blocks of four threads or more, with all four blocks in even use.
 - The two threads that are added when every letter is on one shaft, or on two neighboring ones, go after the last letter.
 - A mirror turns on a single thread, which isn't doubled. So there's always a skip of at least 3.
 - Whole repeats are centered in the field, and no selvedge threads are added.
@@ -46,6 +45,5 @@ None.
 - The page of draft.svg has room for the whole key and every line of the directions, and draws one whole repeat however short the piece is.
 
 ### Refusals
-- A bad command line prints only its error, and touches no file. If a width, border, length or sett is out of range, the error gives its limits.
 - A mapping's line may give a needed width over 250000. The advice to shorten the phrase is given even where a narrower border would also do.
 - A pipe or a device in a picture's place is refused, as a folder is. So is a picture in a folder that I may not write, or one whose permissions can't be kept. If both pictures are in the way, the error names draft.svg.

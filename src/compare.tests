@@ -42,8 +42,8 @@ test "a looser skip limit doesn't give a less clear cloth" {
   expect scores == scores.sorted()
 }
 
-// README.md gives this as the example of where "clearest" stops. With room for every route, the
-// search finds 871, for threes 1243.
+// README.md gives this among its limits. With room for every route, the search finds 871, for
+// threes 1243.
 test "a phrase that's too long to search in full still comes close to its best" {
   typed = "The quick brown fox jumps over the lazy dog, and runs home to the old coverlet"
   expect outcome_of(typed, Limits { width: 401, max_skip: 9 }).design.clarity == 870

@@ -2,6 +2,7 @@
 import server/scenarios { CommandResult, read_file, run_command }
 import ../main { all_files, check_report, golden, pictures, run_over_old_pictures, with_tool }
 
+// README.md shows this run.
 test "the report compares the mappings, and spells out the chosen one" with scenarios {
   with_tool(() => {
     result = run_command("Ada --width 21")
